@@ -7,6 +7,7 @@ pub module
 
 import random
 import ./board { Board, power_bit, ready_bit }
+import ./window { straddle }
 
 // An oscillator remembers this many words, which sets how far back a defect can copy from.
 const history_words = 256
@@ -140,10 +141,9 @@ fn SimulatedBoard.defective_word(edit self, defect: Defect) -> u64 {
 // Returns 64 samples from the history. Those before the first capture have negative positions.
 fn Oscillator.samples_from(self, position: Int) -> u64 {
   index = position.floor_div(64)
-  shift = position.floor_mod(64)
   low = @history[index.floor_mod(history_words)]
   high = @history[(index + 1).floor_mod(history_words)]
-  if shift == 0 { low } else { (low >> shift) | (high <<% (64 - shift)) }
+  straddle(low, high, position.floor_mod(64))
 }
 
 // Returns 64 independent bits, each of which is 1 with the given chance, to within 1 in 1024.

@@ -1,0 +1,64 @@
+import ./samples { bits_of, random_bits, random_window, window_of }
+import ./window { window_bits }
+
+fn plain_longest_run(bits: [Bool]) -> Int {
+  var longest = 0, run = 0
+  for i, bit in bits {
+    run = if i > 0 and bit == bits[i - 1] { run + 1 } else { 1 }
+    longest = max(longest, run)
+  }
+
+  longest
+}
+
+test "a run fails at exactly 98 samples, wherever it is" {
+  noise = random_bits(1)
+  bit = each(false, true)
+  length = each(97, 98)
+  for start in List.filled_by(130, i => i) + [window_bits - length] {
+    var bits = copy noise
+    bits[max(start - 1, 0)..min(start + length + 1, window_bits)].fill(not bit)
+    bits[start..start + length].fill(bit)
+    expect has_long_run(window_of(bits)) == (length == 98)
+  }
+}
+
+test "runs are found as they are a bit at a time" (lengths: List<u8>, first: Bool) {
+  var bits = List<Bool>()
+  for i, length in lengths { bits.grow_by(length % 110, first == (i % 2 == 0)) }
+  while bits.size < window_bits { bits.push(bits.size % 2 == 0) }
+  bits.truncate(window_bits)
+  expect has_long_run(window_of(bits)) == (plain_longest_run(bits) >= 98)
+}
+
+test "noise has no run or repeat" (seed: Int) {
+  window = random_window(seed, each(28, 50, 72))
+  expect not has_long_run(window) and not has_repeat(window)
+}
+
+// Two windows of noise, in which the last `length` samples copy those a period before them.
+fn ending_in_repeat(seed: Int, period: Int, length: Int) -> List<u64> {
+  var bits = random_bits(seed, count: 2 * window_bits)
+  for i in bits.size - length..bits.size { bits[i] = bits[i - period] }
+  window_of(bits[..window_bits])[..] + window_of(bits[window_bits..])
+}
+
+test "a pattern is found by the time that 256 samples have repeated" (seed: Int, period: u16) {
+  expect has_repeat(ending_in_repeat(seed, period % 7936 + 1, 256))
+}
+
+test "the shortest and longest periods are found" {
+  period = each(1, 2, 3, 63, 64, 65, 127, 4095, 4096, 4097, 8063, 8064, 8065, 8127, 8128)
+  expect has_repeat(ending_in_repeat(1, period, min(256, 8192 - period)))
+}
+
+test "one stale word is found" (seed: Int, a: u8, b: u8) {
+  var window = random_window(seed)
+  window[a % 64] = window[b % 64]
+  expect has_repeat(window) == (a % 64 != b % 64)
+}
+
+test "straddle takes samples from both words" (low: u64, high: u64, shift: u8) {
+  at = Int(shift % 64)
+  expect bits_of([straddle(low, high, at)]) == bits_of([low, high])[at..at + 64]
+}
