@@ -1,0 +1,83 @@
+import ./samples { bits_of, random_bits, random_window, window_of }
+
+// Pearson's statistic as a textbook has it: the sum of (observed - expected)^2 / expected.
+fn plain_chi_square(a: [Bool], b: [Bool], lag: Int) -> F64 {
+  var observed = [[0.0; 2]; 2]
+  for i, bit in a {
+    observed[Int(bit)][Int(b[(i + lag).floor_mod(b.size)])] += 1.0
+  }
+
+  var total = 0.0
+  for row in 0..2 {
+    for column in 0..2 {
+      in_row = observed[row][0] + observed[row][1]
+      in_column = observed[0][column] + observed[1][column]
+      expected = in_row * in_column / F64(a.size)
+      if expected > 0.0 {
+        total += (observed[row][column] - expected).powi(2) / expected
+      }
+    }
+  }
+
+  total
+}
+
+// Copies `leader` after a delay, and inverts about `flips` in 100 of its samples.
+fn follower(leader: [Bool], delay: Int, flips: Int, seed: Int) -> List<Bool> {
+  noise = random_bits(seed, flips)
+  List.filled_by(leader.size, i => leader[(i - delay).floor_mod(leader.size)] != noise[i])
+}
+
+// Makes samples that copy the one `lag` earlier, apart from about `flips` in 100.
+fn echoing(lag: Int, flips: Int, seed: Int) -> List<Bool> {
+  var bits = random_bits(seed, flips)
+  bits[..lag].copy_from(random_bits(~seed, count: lag))
+  for i in lag..bits.size { bits[i] = bits[i] != bits[i - lag] }
+  bits
+}
+
+// From 42 to 46 flips in 100, a window is about as likely to pass as to fail.
+test "near the limit, two windows get the textbook's verdict" (seed: Int, delay: i8, flips: u8) {
+  a = random_bits(seed, 35 + Int(flips) % 31)
+  b = follower(a, delay % 19, 42 + Int(flips) % 5, ~seed)
+  var expected = false
+  for lag in -16..=16 { expected = expected or plain_chi_square(a, b, lag) > 49.0 }
+  expect are_correlated(window_of(a), window_of(b)) == expected
+  expect are_correlated(window_of(b), window_of(a)) == expected
+}
+
+test "near the limit, one window gets the textbook's verdict" (seed: Int, lag: u8, flips: u8) {
+  bits = echoing(Int(lag) % 34 + 1, 42 + Int(flips) % 5, seed)
+  var expected = false
+  for shift in 1..=32 {
+    expected = expected or plain_chi_square(bits, bits, shift) > 49.0
+  }
+
+  expect is_self_correlated(window_of(bits)) == expected
+}
+
+test "a follower is found at every lag, whether it's exact, loose or inverted" {
+  leader = random_bits(1)
+  flips = each(0, 38, 62, 100)
+  for delay in -17..=17 {
+    found = are_correlated(window_of(leader), window_of(follower(leader, delay, flips, 2)))
+    expect found == (delay.abs() <= 16)
+  }
+}
+
+test "a jittery pattern is found at every lag" {
+  flips = each(35, 65)
+  for lag in 1..=33 {
+    expect is_self_correlated(window_of(echoing(lag, flips, 1))) == (lag <= 32)
+  }
+}
+
+test "bias isn't taken for correlation" (seed: Int) {
+  a = random_window(seed, 74)
+  expect not is_self_correlated(a)
+  expect not are_correlated(a, random_window(~seed, each(26, 74)))
+}
+
+test "a stuck source doesn't implicate a good one" {
+  expect not are_correlated(random_window(1, 70), [each(u64(0), u64.max_value()); window_words])
+}
