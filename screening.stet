@@ -1,0 +1,102 @@
+// Runs every health test on the windows that the sources gave in one round.
+
+import ./correlation { are_correlated, is_self_correlated }
+import ./repetition { has_long_run, has_repeat }
+import ./window { Window, count_ones, window_bits, window_words }
+
+// Why a window failed. One that would fail several tests is given the first of these.
+//
+// - `silent`: the source missed a capture, so its window has a gap.
+// - `stuck`: it gave a long run of one bit.
+// - `lopsided`: over three quarters of its samples were the same.
+// - `repeating`: it gave a pattern that it had given before.
+// - `self_correlated`: its samples depended on those just before.
+// - `correlated`: it followed, or was followed by, the source with this number.
+pub type Fault = silent | stuck | lopsided | repeating | self_correlated | correlated(Size)
+
+Fault is Shown {
+  fn text(self) -> Text {
+    match self {
+      :silent => "gave no samples"
+      :stuck => "stuck at one value"
+      :lopsided => "too biased"
+      :repeating => "repeated a pattern"
+      :self_correlated => "depended on its own earlier samples"
+      :correlated(other) => "correlated with source {other}"
+    }
+  }
+}
+
+// What one source gave. `window` is none if it missed a capture. `previous` is the window just
+// before, if it has been running since then, in which a run or a pattern may have begun.
+pub data Reading { window: Window?, previous: Window? = none }
+
+// The window is whole, passes its own tests, and is independent of every other one, even of those
+// that failed.
+pub spec fn is_clean(readings: [Reading], source: Int) -> Bool {
+  is_clean_among(readings, source, source, readings.size)
+}
+
+// The same, counting only the lower sources before `low_end` and the higher ones before `high_end`.
+spec fn is_clean_among(readings: [Reading], source: Int, low_end: Int, high_end: Int) -> Bool {
+  0 <= source < readings.size
+    and own_fault(readings[source]) is none
+    and every other in 0..readings.size {
+      (if other < low_end { not are_linked(readings[other], readings[source]) })
+        and if source < other < high_end { not are_linked(readings[source], readings[other]) }
+    }
+}
+
+// Returns the fault of each reading, or none if it passed.
+pub fn screen(readings: [Reading]) -> List<Fault?> {
+  claim result.size == readings.size
+  claim every source in 0..readings.size { (result[source] is none) == is_clean(readings, source) }
+
+  var faults = readings.map(reading => own_fault(reading))
+  for high in 0..readings.size {
+    invariant every i in 0..readings.size {
+      (faults[i] is none) == is_clean_among(readings, i, if i < high { i } else { 0 }, high)
+    }
+
+    for low in 0..high {
+      invariant every i in 0..readings.size {
+        low_end = if i < high { i } else if i == high { low } else { 0 }
+        (faults[i] is none) == is_clean_among(readings, i, low_end, high + Int(i < low))
+      }
+
+      // Nothing in the samples says which one is the follower, so both fail.
+      if are_linked(readings[low], readings[high]) {
+        if faults[low] is none { faults[low] = :correlated(high) }
+        if faults[high] is none { faults[high] = :correlated(low) }
+      }
+    }
+  }
+
+  faults
+}
+
+fn own_fault(reading: Reading) -> Fault? {
+  window = reading.window else return :silent
+  var words = [u64(0); 2 * window_words], first = window_words
+  words[window_words..].copy_from(window)
+  if reading.previous is some(previous) {
+    words[..window_words].copy_from(previous)
+    first = 0
+  }
+
+  if has_long_run(words[first..]) { return :stuck }
+  if is_lopsided(window) { return :lopsided }
+  if has_repeat(words[first..]) { return :repeating }
+  if is_self_correlated(window) { return :self_correlated }
+  none
+}
+
+// The proportion test. It's loose because extraction removes any steady bias, so it only has to
+// notice a source that has lost most of its noise.
+fn is_lopsided(window: Window) -> Bool {
+  not (window_bits / 4 <= count_ones(window) <= window_bits * 3 / 4)
+}
+
+fn are_linked(a: Reading, b: Reading) -> Bool {
+  a.window is some(first) and b.window is some(second) and are_correlated(first, second)
+}

@@ -1,0 +1,56 @@
+import random
+import ./samples { random_bits, random_window, window_of }
+
+fn screen_windows(windows: [Window]) -> List<Fault?> {
+  screen(windows.map(window => Reading { window }))
+}
+
+test "independent sources pass, even if they're biased" (seed: i32) {
+  windows = [30, 50, 69, 70].map(percent => random_window(Int(seed) * 100 + percent, percent))
+  expect screen_windows(windows) == [none, none, none, none]
+}
+
+test "a board with no sources has no faults" { expect screen([]).is_empty() }
+
+test "a window with a gap fails alone" {
+  readings = [Reading { window: none }, Reading { window: random_window(1) }]
+  expect screen(readings) == [some(:silent), none]
+}
+
+test "a window passes with from a quarter to three quarters ones" {
+  ones = each(1023, 1024, 3072, 3073)
+  var bits = List.filled_by(window_bits, i => i < ones), rng = random.new(1)
+  rng.shuffle(edit bits)
+  expected: Fault? = if ones == 1023 or ones == 3073 { :lopsided } else { none }
+  expect screen_windows([window_of(bits)]) == [expected]
+}
+
+test "a run that's split between two windows fails the second" {
+  var previous = random_window(1), window = random_window(2)
+  previous[63] = u64.max_value()
+  window[0] = u64.max_value() >> 20
+  expect screen_windows([previous, window]) == [none, none]
+  expect screen([Reading { window, previous }]) == [some(:stuck)]
+}
+
+test "a window that repeats the one before it fails" {
+  window = random_window(1)
+  expect screen([Reading { window, previous: window }]) == [some(:repeating)]
+}
+
+test "samples that tend to stay the same fail" {
+  var bits = random_bits(1, 35)
+  for i in 1..bits.size { bits[i] = bits[i] != bits[i - 1] }
+  expect screen_windows([window_of(bits)]) == [some(:self_correlated)]
+}
+
+test "both of a correlated pair fail, and the source between them doesn't" {
+  windows = [random_window(1), random_window(2), random_window(1)]
+  expect screen_windows(windows) == [some(:correlated(2)), none, some(:correlated(0))]
+}
+
+test "a window that shares bits with a failed one fails too" {
+  var broken = random_window(1)
+  broken[..4].fill(0)
+  expect screen_windows([broken, random_window(1)]) == [some(:stuck), some(:correlated(0))]
+}
