@@ -1,0 +1,102 @@
+// The life of one source: its quarantine, and its restarts and probation after a failure.
+//
+// Time is counted in rounds, each of which reads one window from every source.
+
+import ./screening { Fault }
+import ./window { Window }
+
+// A source that has been powered on has this many rounds to give a whole window.
+const start_rounds = 16
+
+// Then this many windows in a row have to pass before any is used.
+const probation_windows = 4
+
+// The rest after a failure doubles each time, until the source has had a long healthy spell.
+const first_rest_rounds = 1
+const max_rest_rounds = 256
+const forgiveness_rounds = 256
+
+// - `resting`: powered off.
+// - `starting`: powered on, but it hasn't given a whole window yet.
+// - `on_probation`: tested, but not used.
+// - `healthy`: tested and used.
+pub type State = resting | starting | on_probation | healthy
+
+pub data Health { state: State = :resting, failures: Size = 0, last_fault: Fault? = none }
+
+type Rest = Int where first_rest_rounds <= it <= max_rest_rounds
+
+pub type Source {
+  pub readonly health: Health = Health {},
+
+  // The quarantine. It has the last window, which passed, until the next one has passed too.
+  pub readonly held: Window? = none,
+
+  rounds_in_state: Size = 0,
+  rest: Rest = first_rest_rounds,
+  next_rest: Rest = first_rest_rounds,
+}
+
+// The source is off, and starts after one round.
+pub fn Source.new() -> Source {
+  claim result.held is none and result.health.state is :resting
+
+  Source {}
+}
+
+pub fn Source.wants_power(self) -> Bool { @health.state is not :resting }
+
+// Ends a round in which the source gave `window`, and the tests found `fault`. Returns the window
+// that leaves quarantine, if one does.
+pub fn Source.advance(edit self, window: Window?, fault: Fault?) -> Window? {
+  spec was = old @health.state
+
+  claim result == if fault is none and was is :healthy { old @held } else { none }
+  claim @held == if fault is none and was is not :resting { window } else { none }
+
+  // A failure turns the source off, and the only way back is through probation.
+  claim if fault is not none { @health.state is :resting | :starting }
+  claim if fault is not none and was is :on_probation | :healthy { @health.state is :resting }
+  claim if @health.state is :healthy { was is :on_probation | :healthy }
+
+  // The quarantine is emptied first, so that any way out but a pass discards what it had.
+  previous = @held.take()
+  @rounds_in_state += 1
+  state = @health.state
+  if state is :resting {
+    if @rounds_in_state >= @rest { @enter(:starting) }
+    return none
+  }
+
+  if fault is some(found) {
+    is_warming_up = state is :starting and found is :silent and @rounds_in_state < start_rounds
+    if not is_warming_up { @shut_down(found) }
+    return none
+  }
+
+  @held = window
+  @count_pass()
+  if state is :healthy { previous } else { none }
+}
+
+fn Source.count_pass(edit self) {
+  match @health.state {
+    :resting => {}
+    :starting => @enter(:on_probation)  // That was the first window of its probation.
+    :on_probation => if 1 + @rounds_in_state >= probation_windows { @enter(:healthy) }
+    :healthy => if @rounds_in_state >= forgiveness_rounds { @next_rest = first_rest_rounds }
+  }
+}
+
+fn Source.shut_down(edit self, fault: Fault) {
+  @health.failures += 1
+  @health.last_fault = fault
+  @rest = @next_rest
+  @next_rest = min(2 * @rest, max_rest_rounds)
+  @enter(:resting)
+}
+
+fn Source.enter(edit self, state: State) {
+  @health.state = state
+  @rounds_in_state = 0
+}
