@@ -32,9 +32,9 @@ type Pairs {
   equal_firsts: [u32; capacity] = [0; capacity],
 }
 
-// Appends the window's unbiased bits to `out`, with the earliest in the low bit of each byte. Those
+// Returns the window's unbiased bits, with the earliest in the low bit of each byte. Those
 // that don't fill a byte are dropped, so that no byte mixes two windows.
-pub simd fn extract(window: Window, edit out: List<u8>) {
+pub simd fn extract(window: Window) -> List<u8> {
   var level = Level {}, pairs = Pairs {}, output = Bits {}
   level.bits.words[..window_words].copy_from(window)
   level.end_stream(0, window_bits)
@@ -51,7 +51,7 @@ pub simd fn extract(window: Window, edit out: List<u8>) {
 
   var bytes = [u8(0); window_bits / 8]
   for i in 0..window_words { bytes.store_le64(8 * i, output.words[i]) }
-  out.extend(bytes[..output.size / 8])
+  copy bytes[..output.size / 8]
 }
 
 // Replaces each stream with the two that are made from its pairs. The padding looks like equal

@@ -29,31 +29,23 @@ fn plain_bytes(window: Window) -> List<u8> {
   bytes
 }
 
-fn extracted(window: Window) -> List<u8> {
-  var out = List<u8>()
-  extract(window, edit out)
-  out
-}
-
 test "noise of any bias gives what the plain method gives" (seed: Int, percent: u8) {
   window = random_window(seed, percent % 101)
-  expect extracted(window) == plain_bytes(window)
+  expect extract(window) == plain_bytes(window)
 }
 
 test "patterns give what the plain method gives" (first: u64, second: u64, boundary: u8) {
   var window = [first; window_words]
   window[Int(boundary % 64)..].fill(second)
-  expect extracted(window) == plain_bytes(window)
+  expect extract(window) == plain_bytes(window)
 }
 
 test "constant bits give nothing" {
-  expect extracted([each(u64(0), u64.max_value()); window_words]).is_empty()
+  expect extract([each(u64(0), u64.max_value()); window_words]).is_empty()
 }
 
-test "unequal pairs give their first bits, after what's already there" {
-  var out: List<u8> = [7]
-  extract([0x9999_9999_9999_9999; window_words], edit out)
-  expect out == [u8(7)] + List.filled(256, u8(0x55))
+test "unequal pairs give their first bits" {
+  expect extract([0x9999_9999_9999_9999; window_words]) == List.filled(256, u8(0x55))
 }
 
 // Inputs with the same number of ones are equally likely under any bias. So this is exactly what
@@ -76,7 +68,7 @@ test "biased noise comes out even, with most of its entropy" {
   // The entropy is in thousandths of a bit for each sample.
   (percent, entropy) = each((50, 1000), (30, 881), (72, 855))
   var out = List<u8>()
-  for seed in 0..50 { extract(random_window(seed, percent), edit out) }
+  for seed in 0..50 { out.append(extract(random_window(seed, percent))) }
   expect 8 * out.size > 50 * window_bits * entropy / 1000 * 3 / 4
 
   // Four standard deviations.

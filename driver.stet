@@ -1,0 +1,109 @@
+// Reads the board, and turns the windows that pass into bytes. Nothing here waits.
+
+import ./board { Board, power_bit, ready_bit }
+import ./extract { extract }
+import ./screening { Reading, is_clean, screen }
+import ./source { Health, Source }
+import ./window { Window, window_words }
+
+// It's unique because a copy would release the same quarantined windows again. Use one for each
+// board.
+pub unique type Driver { sources: List<Source> }
+
+// Turns every source off, so that each starts afresh at the first poll.
+pub fn Driver.new() -> Driver {
+  claim every source in result.sources { source.held is none }
+
+  count = Board.source_count()
+  for number in 0..count { Board.write_control(number, 0) }
+  Driver { sources: List.filled(count, Source.new()) }
+}
+
+// Runs one round, which tests a window of 4,096 samples from each running source, and restarts
+// those that fail. Returns the bytes that left quarantine, which may be none.
+pub fn Driver.poll(edit self) -> List<u8> {
+  claim last judge returned bytes and result == bytes
+
+  readings = read_round(@sources)
+  had_power = @sources.map(source => source.wants_power())
+  bytes = judge(edit @sources, readings)
+  for number, source in @sources {
+    if source.wants_power() != had_power[number] {
+      Board.write_control(number, if source.wants_power() { power_bit } else { 0 })
+    }
+  }
+
+  bytes
+}
+
+// Returns the health of each source, in the board's order.
+pub fn Driver.health(self) -> List<Health> { @sources.map(source => source.health) }
+
+// Turns every source off, and discards what's in quarantine.
+pub fn Driver.stop(take self) {
+  for number in 0..@sources.size { Board.write_control(number, 0) }
+}
+
+// Reads the sources in step, so that the same position in each window is the same moment.
+fn read_round(sources: [Source]) -> List<Reading> {
+  claim before Board.read_data(source) {
+    last Board.read_status(asked) returned status and asked == source and (status & ready_bit) != 0
+  }
+
+  var windows = List.filled(sources.size, [u64(0); window_words])
+  var is_whole = sources.map(source => source.wants_power())
+  for word in 0..window_words {
+    Board.capture()
+    for number in 0..sources.size {
+      if (Board.read_status(number) & ready_bit) != 0 {
+        windows[number][word] = Board.read_data(number)
+      } else {
+        is_whole[number] = false
+      }
+    }
+  }
+
+  List.filled_by(sources.size, number => Reading {
+    window: if is_whole[number] { windows[number] } else { none },
+    previous: sources[number].held,
+  })
+}
+
+// Tests the round's readings, and moves each source on.
+fn judge(edit sources: [Source], readings: [Reading]) -> List<u8> {
+  require readings.size == sources.size
+
+  // Every byte comes from a window that was in quarantine.
+  claim result == output_of(old sources, readings, sources.size)
+
+  // Only a window that has just passed is in quarantine now, so none is released twice.
+  claim every number, source in sources {
+    source.held is none or (source.held == readings[number].window and is_clean(readings, number))
+  }
+
+  faults = screen(readings)
+  var bytes = List<u8>()
+  for number in 0..sources.size {
+    invariant bytes == output_of(old sources, readings, number)
+
+    if sources[number].advance(readings[number].window, faults[number]) is some(released) {
+      bytes.append(extract(released))
+    }
+  }
+
+  bytes
+}
+
+// What the first `count` sources output in a round: the quarantined window of each that's healthy,
+// if its new one is clean.
+spec fn output_of(sources: [Source], readings: [Reading], count: Int) -> [u8] {
+  source = sources.get(count - 1) else return []
+  earlier = output_of(sources, readings, count - 1)
+  if source.health.state is :healthy
+      and is_clean(readings, count - 1)
+      and source.held is some(held) {
+    earlier + extract(held)
+  } else {
+    earlier
+  }
+}
