@@ -1,0 +1,119 @@
+// Keeps the driver's bytes until a reader takes them.
+
+import tasks { Notify }
+import ./shares { Reader, Shares, Ticket }
+import ./source { Health }
+
+// All the bytes are in one list, which only `deposit` adds to, and a reader's are removed as it
+// gets them. They're taken from the end, since the order of random bytes doesn't matter. The type
+// is unique because a copy would give them out again.
+pub unique port type Reserve {
+  bytes: List<u8> = [],
+  capacity: Size,
+  shares: Shares = Shares.new(),
+  health: List<Health> = [],
+  signals: Signals,
+}
+  // Nothing else adds, changes or reorders a byte.
+  claim every method except [deposit] { is_start_of(@bytes, old @bytes) }
+
+pub data Signals { filled: Notify, low: Notify }
+
+// - `available`: the bytes that a request could have without waiting.
+// - `sources`: in the board's order, or empty if the driver isn't running.
+pub data Status { available: Size, sources: List<Health> }
+
+spec fn is_start_of(part: [u8], whole: [u8]) -> Bool {
+  part.size <= whole.size and part == whole[..part.size]
+}
+
+// Makes an empty reserve, which keeps up to `capacity` bytes that nobody has asked for yet. A
+// request may be larger than that.
+pub fn Reserve.new(capacity: Size) -> Reserve {
+  claim result.bytes.is_empty()
+
+  Reserve { capacity, signals: Signals { filled: Notify.new(), low: Notify.new() } }
+}
+
+pub fn Reserve.status(self) -> Status { Status { available: @available(), sources: @health } }
+
+// Adds a round's output. Whatever is neither wanted nor has room is discarded.
+internal fn Reserve.deposit(edit self, bytes: [u8], take health: List<Health>) {
+  claim is_start_of(@bytes, old @bytes + bytes)
+
+  @bytes.extend(bytes)
+  @health = health
+  @settle()
+}
+
+// Takes `count` bytes if that many are spare. None are while anyone waits, so this never goes out
+// of turn.
+internal fn Reserve.take_available(edit self, count: Size) -> List<u8>? {
+  claim (result is not none) == (count <= (old self).available())
+  claim old @bytes == @bytes + (result else [])
+  claim if result is some(bytes) { bytes.size == count }
+
+  if count > @available() { return none }
+  @hand_out(count)
+}
+
+internal fn Reserve.request(edit self, reader: Reader, count: Size) -> Ticket {
+  claim result.count == count
+
+  ticket = @shares.request(reader, count)
+  @settle()
+  @signals.low.wake_all()
+  ticket
+}
+
+internal fn Reserve.is_filled(self, ticket: Ticket) -> Bool { @shares.is_filled(ticket) }
+
+// Takes a request's bytes if it has been filled, and closes it.
+internal fn Reserve.collect(edit self, ticket: Ticket) -> List<u8>? {
+  claim (result is not none) == (old self).is_filled(ticket)
+  claim old @bytes == @bytes + (result else [])
+  claim if result is some(bytes) { bytes.size == ticket.count }
+
+  if not @is_filled(ticket) { return none }
+  @shares.close(ticket)
+  @hand_out(ticket.count)
+}
+
+// Closes a request, and passes what it was promised to the others. Does nothing if it's closed.
+internal fn Reserve.withdraw(edit self, ticket: Ticket) {
+  @shares.close(ticket)
+  @settle()
+}
+
+internal fn Reserve.is_full(self) -> Bool {
+  not @shares.has_waiting() and @available() >= @capacity
+}
+
+// The driver is only woken below half, so that each small read doesn't cost a whole round.
+internal fn Reserve.is_low(self) -> Bool { @shares.has_waiting() or 2 * @available() < @capacity }
+
+internal fn Reserve.get_signals(self) -> Signals { @signals }
+
+fn Reserve.available(self) -> Size { @bytes.size - @shares.promised }
+
+fn Reserve.hand_out(edit self, count: Size) -> List<u8> {
+  bytes = @bytes.split_off(@bytes.size - count)
+  @release_memory(count)
+  if @is_low() { @signals.low.wake_all() }
+  bytes
+}
+
+// Grants spare bytes to whoever is waiting, and discards what's over the capacity.
+fn Reserve.settle(edit self) {
+  if @shares.deal(@available()) { @signals.filled.wake_all() }
+  surplus = @available() - @capacity
+  if surplus > 0 {
+    @bytes.truncate(@bytes.size - surplus)
+    @release_memory(surplus)
+  }
+}
+
+// One huge request shouldn't leave the list huge for good.
+fn Reserve.release_memory(edit self, removed: Size) {
+  if removed > @bytes.size + @capacity { @bytes.shrink_to_fit() }
+}
