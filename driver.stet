@@ -1,17 +1,24 @@
-// Reads the board, and turns the windows that pass into bytes. Nothing here waits.
+// Reads the board, and turns the windows that pass into bytes. Nothing here waits, so it suits
+// a program that has its own loop, and no need to share the bytes.
+
+pub module
 
 import ./board { Board, power_bit, ready_bit }
 import ./extract { extract }
 import ./screening { Reading, is_clean, screen }
-import ./source { Health, Source }
+import ./source { Source }
 import ./window { Window, window_words }
+
+pub type Fault = screening.Fault
+pub type Health = source.Health
+pub type State = source.State
 
 // It's unique because a copy would release the same quarantined windows again. Use one for each
 // board.
 pub unique type Driver { sources: List<Source> }
 
 // Turns every source off, so that each starts afresh at the first poll.
-pub fn Driver.new() -> Driver {
+pub fn Driver.new() -> Driver uses Board {
   claim every source in result.sources { source.held is none }
 
   count = Board.source_count()
@@ -21,7 +28,7 @@ pub fn Driver.new() -> Driver {
 
 // Runs one round, which tests a window of 4,096 samples from each running source, and restarts
 // those that fail. Returns the bytes that left quarantine, which may be none.
-pub fn Driver.poll(edit self) -> List<u8> {
+pub fn Driver.poll(edit self) -> List<u8> uses Board {
   claim last judge returned bytes and result == bytes
 
   readings = read_round(@sources)
@@ -40,7 +47,7 @@ pub fn Driver.poll(edit self) -> List<u8> {
 pub fn Driver.health(self) -> List<Health> { @sources.map(source => source.health) }
 
 // Turns every source off, and discards what's in quarantine.
-pub fn Driver.stop(take self) {
+pub fn Driver.stop(take self) uses Board {
   for number in 0..@sources.size { Board.write_control(number, 0) }
 }
 

@@ -1,4 +1,3 @@
-import ./screening { Fault }
 import ./simulated { Cure, Defect, SimulatedBoard, Symptom }
 
 const captures_per_round = 64

@@ -1,3 +1,77 @@
 // A driver for a board of noise sources, which tests their bits and shares out the good ones.
+//
+// Provide a `board.Board` and a `Pool`, keep `run` going in one task, and call `read` from any
+// others. A program with a loop of its own can poll a `driver.Driver` instead.
 
 pub module
+
+part reserve
+
+import tasks { Notify }
+import ./board { Board }
+import ./driver { Driver, Health }
+import ./shares { Shares, Ticket }
+
+pub type Reader = shares.Reader
+
+// Provide it with `Reserve.new(capacity)`. Readers on several cores can share one.
+pub locked port Pool = Reserve
+
+// Why a read gave no bytes. `canceled` includes a deadline of the caller's task.
+pub type ReadError = timed_out | canceled
+
+ReadError is Shown {
+  fn text(self) -> Text {
+    match self {
+      :timed_out => "not enough random bytes were ready in time"
+      :canceled => "the wait for random bytes was canceled"
+    }
+  }
+}
+
+// However a read ends, even if its task is stopped, its share goes back to the other readers.
+unique type Waiting { ticket: Ticket } cleanup Pool.withdraw(ticket)
+
+// Returns exactly `count` random bytes, or fails and uses up none. If the reserve doesn't have
+// them, it waits for up to `timeout`, which may be `0s` or `forever`. Waiting readers get equal
+// shares of the driver's output, and each one's requests are filled in order.
+pub fn read(reader: Reader, count: Size, timeout: Duration) -> List<u8> fails ReadError
+    uses Pool, tasks {
+  // The result is what the reserve handed out for a request of this size.
+  claim if succeeds {
+    (last Pool.take_available(asked) returned some(bytes) and asked == count and result == bytes)
+      or (last Pool.collect(ticket) returned some(bytes)
+        and result == bytes
+        and Pool.request(reader, count) returned ticket)
+  }
+
+  if Pool.take_available(count) is some(bytes) { return bytes }
+
+  waiting = Waiting { ticket: Pool.request(reader, count) }
+  _ = Pool.get_signals().filled.wait_until(timeout, () => Pool.is_filled(waiting.ticket))
+  Pool.collect(waiting.ticket) else fail if tasks.is_canceled() { :canceled } else { :timed_out }
+}
+
+// Drives the board and fills the pool, until its task is canceled. Then it turns the sources off.
+//
+// It polls without a break while bytes are wanted and coming. Otherwise it waits for `pause`
+// between rounds, so the sources go on being tested and restarted when nobody is reading.
+pub fn run(pause: Duration = 10ms) uses Pool, Board, tasks {
+  claim before Pool.deposit(bytes, _) {
+    bytes.is_empty() or (last Driver.poll returned polled and bytes == polled)
+  }
+
+  var running = Driver.new()
+  while tasks.yield_now() {
+    bytes = running.poll()
+    Pool.deposit(bytes, running.health())
+    if bytes.is_empty() {
+      _ = tasks.sleep(pause)
+    } else if Pool.is_full() {
+      _ = Pool.get_signals().low.wait_until(pause, () => Pool.is_low())
+    }
+  }
+
+  running.stop()
+  Pool.deposit([], [])
+}

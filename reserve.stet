@@ -1,8 +1,6 @@
 // Keeps the driver's bytes until a reader takes them.
 
-import tasks { Notify }
-import ./shares { Reader, Shares, Ticket }
-import ./source { Health }
+part of noise
 
 // All the bytes are in one list, which only `deposit` adds to, and a reader's are removed as it
 // gets them. They're taken from the end, since the order of random bytes doesn't matter. The type
@@ -17,7 +15,7 @@ pub unique port type Reserve {
   // Nothing else adds, changes or reorders a byte.
   claim every method except [deposit] { is_start_of(@bytes, old @bytes) }
 
-pub data Signals { filled: Notify, low: Notify }
+internal data Signals { filled: Notify, low: Notify }
 
 // - `available`: the bytes that a request could have without waiting.
 // - `sources`: in the board's order, or empty if the driver isn't running.
@@ -29,7 +27,7 @@ spec fn is_start_of(part: [u8], whole: [u8]) -> Bool {
 
 // Makes an empty reserve, which keeps up to `capacity` bytes that nobody has asked for yet. A
 // request may be larger than that.
-pub fn Reserve.new(capacity: Size) -> Reserve {
+pub fn Reserve.new(capacity: Size) -> Reserve uses tasks {
   claim result.bytes.is_empty()
 
   Reserve { capacity, signals: Signals { filled: Notify.new(), low: Notify.new() } }
@@ -38,7 +36,7 @@ pub fn Reserve.new(capacity: Size) -> Reserve {
 pub fn Reserve.status(self) -> Status { Status { available: @available(), sources: @health } }
 
 // Adds a round's output. Whatever is neither wanted nor has room is discarded.
-internal fn Reserve.deposit(edit self, bytes: [u8], take health: List<Health>) {
+internal fn Reserve.deposit(edit self, bytes: [u8], take health: List<Health>) uses tasks {
   claim is_start_of(@bytes, old @bytes + bytes)
 
   @bytes.extend(bytes)
@@ -48,7 +46,7 @@ internal fn Reserve.deposit(edit self, bytes: [u8], take health: List<Health>) {
 
 // Takes `count` bytes if that many are spare. None are while anyone waits, so this never goes out
 // of turn.
-internal fn Reserve.take_available(edit self, count: Size) -> List<u8>? {
+internal fn Reserve.take_available(edit self, count: Size) -> List<u8>? uses tasks {
   claim (result is not none) == (count <= (old self).available())
   claim old @bytes == @bytes + (result else [])
   claim if result is some(bytes) { bytes.size == count }
@@ -57,7 +55,7 @@ internal fn Reserve.take_available(edit self, count: Size) -> List<u8>? {
   @hand_out(count)
 }
 
-internal fn Reserve.request(edit self, reader: Reader, count: Size) -> Ticket {
+internal fn Reserve.request(edit self, reader: Reader, count: Size) -> Ticket uses tasks {
   claim result.count == count
 
   ticket = @shares.request(reader, count)
@@ -69,7 +67,7 @@ internal fn Reserve.request(edit self, reader: Reader, count: Size) -> Ticket {
 internal fn Reserve.is_filled(self, ticket: Ticket) -> Bool { @shares.is_filled(ticket) }
 
 // Takes a request's bytes if it has been filled, and closes it.
-internal fn Reserve.collect(edit self, ticket: Ticket) -> List<u8>? {
+internal fn Reserve.collect(edit self, ticket: Ticket) -> List<u8>? uses tasks {
   claim (result is not none) == (old self).is_filled(ticket)
   claim old @bytes == @bytes + (result else [])
   claim if result is some(bytes) { bytes.size == ticket.count }
@@ -80,7 +78,7 @@ internal fn Reserve.collect(edit self, ticket: Ticket) -> List<u8>? {
 }
 
 // Closes a request, and passes what it was promised to the others. Does nothing if it's closed.
-internal fn Reserve.withdraw(edit self, ticket: Ticket) {
+internal fn Reserve.withdraw(edit self, ticket: Ticket) uses tasks {
   @shares.close(ticket)
   @settle()
 }

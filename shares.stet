@@ -6,7 +6,7 @@ import sorted { SortedMap }
 // Names whoever is owed a fair share, such as a member or a connection. The program chooses it.
 pub type Reader = Int
 
-pub type Ticket { reader: Reader, number: Size, pub readonly count: Size }
+internal type Ticket { reader: Reader, number: Size, pub readonly count: Size }
 
 type Request { ticket: Ticket, granted: Size = 0 }
 

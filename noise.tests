@@ -1,0 +1,127 @@
+import cores
+import sim
+import ./simulated { Cure, Defect, SimulatedBoard }
+
+// Both sources stick from the capture `start`.
+fn failing_board(start: Size, cure: Cure) -> SimulatedBoard {
+  var board = SimulatedBoard.new([50, 60], 1)
+  for source in 0..2 {
+    board.add_defect(Defect { source, symptom: :stuck(false), start, cure })
+  }
+
+  board
+}
+
+fn has_no_duplicates(replies: [List<u8>]) -> Bool {
+  var seen = Set<u64>()
+  for bytes in replies {
+    for at in 0..=bytes.size - 8 {
+      if not seen.add(bytes.load_le64(at)) { return false }
+    }
+  }
+
+  true
+}
+
+with Pool = Reserve.new(256)
+
+test "a read waits for the sources to start, and may be larger than the reserve" {
+  bytes = tasks.cancel_when(
+    () => read(1, 5000, 1s),
+    () => {
+      with Board = SimulatedBoard.new([50, 60], 1) { run() }
+    },
+  )
+
+  expect bytes.size == 5000 and has_no_duplicates([bytes])
+  expect Pool.status().sources.is_empty()
+}
+
+test "with no driver, only an empty read succeeds" {
+  expect read(1, 0, 0s).is_empty()
+  expect read(1, 1, each(0s, 1h)) fails :timed_out
+  expect tasks.limit_waits(1s, () => read(1, 1, forever)) fails :canceled
+  expect not Pool.is_full() and Pool.status().available == 0
+}
+
+test "when every source has failed, the reserve is used up and then reads fail" {
+  tasks.cancel_when(
+    () => {
+      _ = tasks.sleep(300ms)
+      expect Pool.status().sources.all(health => health.last_fault == some(:stuck))
+      expect read(1, 257, 100ms) fails :timed_out
+      expect read(1, 256, 0s).size == 256
+      expect read(1, 1, 500ms) fails :timed_out
+    },
+    () => with Board = failing_board(640, :incurable) { run() },
+  )
+}
+
+test "a read that waits out a failure gets its bytes" {
+  tasks.cancel_when(
+    () => {
+      expect read(1, 10_000, forever).size == 10_000
+      expect Pool.status().sources.all(health => health.failures > 1)
+    },
+    () => with Board = failing_board(640, :at(1500)) { run() },
+  )
+}
+
+test "a reader with many requests finishes after one who asks for a little less in all" {
+  ends = tasks.cancel_when(
+    () => tasks.map_index(11, task => {
+      _ = if task < 10 { read(1, 100, forever) } else { read(2, 900, forever) }
+      Clock.monotonic()
+    }),
+    () => while tasks.sleep(1s) is :woke { Pool.deposit([u8(0); 200], []) },
+  )
+
+  expect ends[7] < ends[10] < ends[9]
+}
+
+test "a reader that's stopped while it waits gives its share back" {
+  sim.allow_panics(1)
+  Pool.deposit([1, 2, 3], [])
+  tasks.isolated(() => {
+    _ = tasks.all(
+      () => read(1, 10, forever),
+      () => {
+        _ = tasks.sleep(1s)
+        panic("a bug in the reader's program")
+      },
+    )
+  }) catch tasks.StopReport(_) {}
+
+  expect read(2, 3, 0s) == [1, 2, 3]
+}
+
+test "readers who act at once, with some giving up, never share a byte" {
+  simulate(only: [], () => {
+    replies = tasks.cancel_when(
+      () => tasks.map_index(6, task => {
+        if task >= 4 {
+          return read(task, 400, 75ms) catch :timed_out { [] }
+        }
+
+        read(task % 3, 150, forever) + read(task % 3, 50, forever)
+      }),
+      () => with Board = SimulatedBoard.new([50], 1) { run() },
+    )
+
+    expect replies[..4].all(bytes => bytes.size == 200)
+    expect replies[4..].all(bytes => bytes.size is 0 | 400)
+    expect has_no_duplicates(replies)
+  })
+}
+
+test "readers on several cores get every byte once" {
+  simulate(only: [], () => {
+    replies = cores.map([0, 1, 2, 3], core => {
+      if core > 0 { return read(core, 10, forever) }
+      for batch in 0..5 { Pool.deposit(List.filled_by(6, i => u8(6 * batch + i)), []) }
+      []
+    })
+
+    expect replies.flat_map(bytes => bytes).sorted() == List.filled_by(30, i => u8(i))
+  })
+}
