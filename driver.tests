@@ -85,3 +85,82 @@ test "no bytes come twice from a follower, however late in a window it starts" (
     for at in 0..=bytes.size - 8 { expect seen.add(bytes.load_le64(at)) }
   }
 }
+
+// Reads a board that's never restarted, and returns the windows of each round. The simulation's
+// samples don't depend on the power, so these are what a driver sees on a board with the same seed.
+fn raw_rounds(rounds: Int) -> List<List<Window>> {
+  for source in 0..3 { Board.write_control(source, power_bit) }
+  List.filled_by(rounds, _ => {
+    var windows = List.filled(3, [u64(0); window_words])
+    for word in 0..window_words {
+      Board.capture()
+      for source in 0..3 {
+        if Board.read_status(source) != 0 { windows[source][word] = Board.read_data(source) }
+      }
+    }
+
+    windows
+  })
+}
+
+// Finds the windows that the driver's bytes came from, without asking the health tests. No byte
+// may come from anywhere else, or from a window in which a defect showed.
+fn expect_only_sound_windows(defects: [Defect], seed: Int) {
+  rounds = 18
+  raw = with Board = board_with(defects, seed) { raw_rounds(rounds) }
+  with Board = board_with(defects, seed) {
+    var driver = Driver.new()
+    expect driver.poll().is_empty()
+    for round in 0..rounds - 1 {
+      var bytes = driver.poll()
+      for source in 0..3 {
+        expected = extract(raw[round][source])
+        if not expected.is_empty() and bytes.starts_with(expected) {
+          bytes.remove_range(0, expected.size)
+          expect not defects.any(defect => touches(defect, source, round))
+        } else if round >= 6 {
+          expect defects.any(defect => involves(defect, source))
+        }
+      }
+
+      expect bytes.is_empty()
+    }
+  }
+}
+
+fn involves(defect: Defect, source: Int) -> Bool {
+  defect.source == source or (defect.symptom is :following(leader, _) and leader == source)
+}
+
+fn touches(defect: Defect, source: Int, round: Int) -> Bool {
+  :at(end) = defect.cure else panic("these defects end at a set time")
+  defect.source == source
+    and defect.start < (round + 1) * captures_per_round
+    and end > round * captures_per_round
+}
+
+type Glitch = stuck(Bool) | repeating(u16) | following(u8) | silent
+
+test "no byte comes from a window that a glitch of half a window or more touched" (
+  glitch: Glitch,
+  start: u8,
+  extra_length: u8,
+  seed: Int,
+) {
+  symptom: Symptom = match glitch {
+    :stuck(is_high) => :stuck(is_high)
+    :repeating(period) => :repeating(Int(period) % 4096 + 1)
+    :following(delay) => :following(0, delay % 17)
+    :silent => :silent
+  }
+
+  first = 7 * captures_per_round + Int(start)
+  cure = Cure.at(first + 32 + Int(extra_length))
+  expect_only_sound_windows([Defect { source: 2, symptom, start: first, cure }], seed)
+}
+
+test "a pattern that comes and goes inside one window is withheld" {
+  start = 9 * captures_per_round + 10
+  defect = Defect { source: 1, symptom: :repeating(777), start, cure: :at(start + 6) }
+  expect_only_sound_windows([defect], 1)
+}

@@ -1,12 +1,12 @@
 // The repetition tests, which look for one bit or a pattern that comes again.
 
-import ./window { straddle }
+import ./window { straddle, window_words }
 
 // SP 800-90B's cutoff, 1 + 40 / H, for a false alarm in 2^40 samples. H is 0.415 bits, for the
 // most biased source that the proportion test allows.
 const run_cutoff = 98
 
-const filter_index_bits = 14
+const filter_index_bits = 15
 
 // Whether `run_cutoff` samples in a row are equal. That's more than a word, so only the runs that
 // touch a word's ends have to be counted.
@@ -25,22 +25,24 @@ pub fn has_long_run(words: [u64]) -> Bool {
   false
 }
 
-// Whether a word equals an earlier one, or 64 samples that straddle the last two words equal a word
-// before those. A pattern of any period that fits in `words` puts one of them on a word's boundary.
+// Whether 64 samples equal an earlier word. A repeated stretch seldom starts on a word's boundary,
+// so every shift is tried across each fourth pair of words in the last window. Any stretch of six
+// words has such a pair in it, and the last pair is one.
 pub fn has_repeat(words: [u64]) -> Bool {
-  require words.size >= 2
-
   // The filter only saves searching for most of the words that haven't been seen.
   var seen = Filter {}
   for i, word in words {
     if seen.may_have(word) and words[..i].has(word) { return true }
-    seen.add(word)
-  }
 
-  end = words.size - 2
-  for shift in 1..64 {
-    probe = straddle(words[end], words[end + 1], shift)
-    if seen.may_have(probe) and words[..end].has(probe) { return true }
+    left = words.size - i
+    if left <= window_words and left % 4 == 2 {
+      for shift in 1..64 {
+        probe = straddle(word, words[i + 1], shift)
+        if seen.may_have(probe) and words[..i].has(probe) { return true }
+      }
+    }
+
+    seen.add(word)
   }
 
   false

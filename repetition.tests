@@ -52,6 +52,13 @@ test "the shortest and longest periods are found" {
   expect has_repeat(ending_in_repeat(1, period, min(256, 8192 - period)))
 }
 
+test "a pattern that lasts for 384 samples is found anywhere" (seed: Int, period: u16, at: u16) {
+  var bits = random_bits(seed, count: 2 * window_bits)
+  start = window_bits + Int(at) % (window_bits - 383)
+  for i in start..start + 384 { bits[i] = bits[i - (Int(period) % window_bits + 1)] }
+  expect has_repeat(window_of(bits[..window_bits])[..] + window_of(bits[window_bits..]))
+}
+
 test "one stale word is found" (seed: Int, a: u8, b: u8) {
   var window = random_window(seed)
   window[a % 64] = window[b % 64]
