@@ -6,7 +6,7 @@ import ./window { straddle, window_words }
 // most biased source that the proportion test allows.
 const run_cutoff = 98
 
-const filter_index_bits = 15
+const hash_bits = 14
 
 // Whether `run_cutoff` samples in a row are equal. That's more than a word, so only the runs that
 // touch a word's ends have to be counted.
@@ -28,35 +28,27 @@ pub fn has_long_run(words: [u64]) -> Bool {
 // Whether 64 samples equal an earlier word. A repeated stretch seldom starts on a word's boundary,
 // so every shift is tried across each fourth pair of words in the last window. Any stretch of six
 // words has such a pair in it, and the last pair is one.
-pub fn has_repeat(words: [u64]) -> Bool {
-  // The filter only saves searching for most of the words that haven't been seen.
-  var seen = Filter {}
+pub simd fn has_repeat(words: [u64]) -> Bool {
+  // This has a flag for each hash. It only saves searching for most of the words that are new.
+  var seen = [false; 1 << hash_bits]
   for i, word in words {
-    if seen.may_have(word) and words[..i].has(word) { return true }
+    if seen[hash(word)] and words[..i].has(word) { return true }
 
     left = words.size - i
     if left <= window_words and left % 4 == 2 {
+      next = words[i + 1]
+      var hashes = [u32(0); 64]
+      for shift in 0..64 { hashes[shift] = hash(straddle(word, next, shift)) }
       for shift in 1..64 {
-        probe = straddle(word, words[i + 1], shift)
-        if seen.may_have(probe) and words[..i].has(probe) { return true }
+        if seen[hashes[shift]] and words[..i].has(straddle(word, next, shift)) { return true }
       }
     }
 
-    seen.add(word)
+    seen[hash(word)] = true
   }
 
   false
 }
 
-// One bit for each hash of a word.
-type Filter { bits: [u64; (1 << filter_index_bits) / 64] = [0; (1 << filter_index_bits) / 64] }
-
-inline fn Filter.add(edit self, word: u64) { @bits[hash(word) / 64] |= u64(1) << (hash(word) % 64) }
-
-inline fn Filter.may_have(self, word: u64) -> Bool {
-  ((@bits[hash(word) / 64] >> (hash(word) % 64)) & 1) == 1
-}
-
-inline fn hash(word: u64) -> Int {
-  Int((word *% 0x9e37_79b9_7f4a_7c15) >> (64 - filter_index_bits))
-}
+// Only the low half counts, since vectors multiply 32-bit numbers much faster.
+inline fn hash(word: u64) -> u32 { (u32.wrap(word) *% 0x9e37_79b1) >> (32 - hash_bits) }
