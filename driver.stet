@@ -30,6 +30,8 @@ pub fn Driver.new() -> Driver uses Board {
 // those that fail. Returns the bytes that left quarantine, which may be none.
 pub fn Driver.poll(edit self) -> List<u8> uses Board {
   claim last judge returned bytes and result == bytes
+  claim before judge(_, judged) { last read_round returned fresh and judged == fresh }
+  claim judge.calls.size == 1
 
   readings = read_round(@sources)
   had_power = @sources.map(source => source.wants_power())

@@ -32,7 +32,7 @@ ReadError is Shown {
 // However a read ends, even if its task is stopped, its share goes back to the other readers.
 unique type Waiting { ticket: Ticket } cleanup Pool.withdraw(ticket)
 
-// Returns exactly `count` random bytes, or fails and uses up none. If the reserve doesn't have
+// Returns exactly `count` random bytes, or fails and gives none. If the reserve doesn't have
 // them, it waits for up to `timeout`, which may be `0s` or `forever`. Waiting readers get equal
 // shares of the driver's output, and each one's requests are filled in order.
 pub fn read(reader: Reader, count: Size, timeout: Duration) -> List<u8> fails ReadError
@@ -57,8 +57,12 @@ pub fn read(reader: Reader, count: Size, timeout: Duration) -> List<u8> fails Re
 // It polls without a break while bytes are wanted and coming. Otherwise it waits for `pause`
 // between rounds, so the sources go on being tested and restarted when nobody is reading.
 pub fn run(pause: Duration = 10ms) uses Pool, Board, tasks {
+  // Only what a poll returned goes into the pool, and only once.
   claim before Pool.deposit(bytes, _) {
-    bytes.is_empty() or (last Driver.poll returned polled and bytes == polled)
+    bytes.is_empty()
+      or (last Driver.poll returned polled
+        and bytes == polled
+        and Pool.deposit.calls.size + 1 == Driver.poll.calls.size)
   }
 
   var running = Driver.new()
