@@ -14,3 +14,14 @@
 4. A source that sticks, repeats or follows another is taken out of use, restarted, and tested again before I get its bits.
 5. A source that merely favors 0 or 1 doesn't make my bytes favor either.
 6. While I wait, I get as many of the new bytes as any other reader, however much they ask for.
+
+## Other rules
+- A source has 16 rounds after it's powered on to give a whole window, or it fails as silent.
+- Four windows in a row have to pass before a source is healthy, and the first three are discarded.
+- A failure also discards the source's window that was still in quarantine. Bytes that are already in the reserve stay there.
+- A failed source is off for 1 round, and twice as long after each further failure, up to 256 rounds. That goes back to 1 after 256 healthy rounds in a row. The driver never gives up on a source.
+- While the reserve is full, or no bytes are coming, there's a round every `pause` (10 ms by default). Output that has no room is discarded.
+- A reader's own requests are filled in the order in which they were made.
+- Bytes that were set aside for a waiting request stay with it until it's filled or gives up. Then they go to the other readers, or back to the reserve as far as there's room.
+- A read with a timeout of `0s` doesn't go ahead of readers who are waiting. A read of 0 bytes always succeeds.
+- Stopping the driver doesn't fail the reads that are waiting, since it can be run again.
