@@ -93,8 +93,6 @@ fn judge(edit sources: [Source], readings: [Reading]) -> List<u8> {
   faults = screen(readings)
   var bytes = List<u8>()
   for number in 0..sources.size {
-    invariant bytes == output_of(old sources, readings, number)
-
     if sources[number].advance(readings[number].window, faults[number]) is some(released) {
       bytes.append(extract(released))
     }

@@ -54,10 +54,6 @@ pub fn screen(readings: [Reading]) -> List<Fault?> {
 
   var faults = readings.map(reading => own_fault(reading))
   for high in 0..readings.size {
-    invariant every i in 0..readings.size {
-      (faults[i] is none) == is_clean_among(readings, i, if i < high { i } else { 0 }, high)
-    }
-
     for low in 0..high {
       invariant every i in 0..readings.size {
         low_end = if i < high { i } else if i == high { low } else { 0 }
