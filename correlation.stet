@@ -6,7 +6,7 @@ import ./window { BitCount, Window, count_ones, straddle, window_bits, window_wo
 const max_cross_lag = 16
 const max_self_lag = 32
 
-// In standard deviations. Independent windows pass that at one lag in about 10^11.
+// In standard deviations. Independent windows exceed it in about 3 of 10^12 comparisons.
 const limit = 7
 
 type Lag = Int where 0 <= it < 64
