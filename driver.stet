@@ -59,11 +59,54 @@ fn read_round(sources: [Source]) -> List<Reading> {
     last Board.read_status(asked) returned status and asked == source and (status & ready_bit) != 0
   }
 
+  // Each source is asked once after each capture.
+  claim Board.capture.calls.size == window_words
+  claim before Board.capture() {
+    Board.read_status.calls.size == Board.capture.calls.size * sources.size
+  }
+
+  claim before Board.read_status(source) {
+    source < sources.size
+      and Board.read_status.calls.size == (Board.capture.calls.size - 1) * sources.size + source
+  }
+
+  // A source has a window if and only if it's on and never missed a capture.
+  claim result.size == sources.size
+  claim every number, reading in result {
+    (reading.window is not none) == (sources[number].wants_power() and was_always_ready(number))
+  }
+
+  // A window is all that its source's data register gave, in order, and nothing else.
+  claim every number, reading in result {
+    if reading.window is some(window) { window[..] == words_from(number, Board.read_data.calls) }
+  }
+
+  claim every number, reading in result { reading.previous == sources[number].held }
+
   var windows = List.filled(sources.size, [u64(0); window_words])
   var is_whole = sources.map(source => source.wants_power())
   for word in 0..window_words {
+    invariant windows.size == sources.size and is_whole.size == sources.size
+    invariant every i in 0..sources.size {
+      is_whole[i] == (sources[i].wants_power() and was_always_ready(i))
+    }
+
+    invariant every i in 0..sources.size {
+      if is_whole[i] { windows[i][..word] == words_from(i, Board.read_data.calls) }
+    }
+
     Board.capture()
     for number in 0..sources.size {
+      invariant every i in 0..sources.size {
+        is_whole[i] == (sources[i].wants_power() and was_always_ready(i))
+      }
+
+      invariant every i in 0..sources.size {
+        if is_whole[i] {
+          windows[i][..word + Int(i < number)] == words_from(i, Board.read_data.calls)
+        }
+      }
+
       if (Board.read_status(number) & ready_bit) != 0 {
         windows[number][word] = Board.read_data(number)
       } else {
@@ -76,6 +119,14 @@ fn read_round(sources: [Source]) -> List<Reading> {
     window: if is_whole[number] { windows[number] } else { none },
     previous: sources[number].held,
   })
+}
+
+spec fn was_always_ready(source: Int) -> Bool {
+  every Board.read_status(asked) returned status { asked != source or (status & ready_bit) != 0 }
+}
+
+spec fn words_from(source: Int, reads: [CallOf<Board.read_data>]) -> [u64] {
+  reads.filter(call => call.args.source == source).map(call => call.result else 0)
 }
 
 // Tests the round's readings, and moves each source on.

@@ -164,3 +164,45 @@ test "a pattern that comes and goes inside one window is withheld" {
   defect = Defect { source: 1, symptom: :repeating(777), start, cure: :at(start + 6) }
   expect_only_sound_windows([defect], 1)
 }
+
+test "one missed capture fails its window, wherever it falls" {
+  start = 9 * captures_per_round + each(0..captures_per_round)
+  with Board = board_with([Defect { source: 1, symptom: :silent, start, cure: :at(start + 1) }]) {
+    var driver = Driver.new()
+    _ = driver.run(10)
+    expect driver.health()[1] == Health { state: :resting, failures: 1, last_fault: :silent }
+  }
+}
+
+// Wraps a board so that its sources never stop, and still say that they're ready while they're off.
+type Unstoppable {}
+
+Unstoppable is Board {
+  forward source_count, capture, read_status, read_data
+
+  fn write_control(self, source: Size, value: u32) {
+    if value != 0 { Board.write_control(source, value) }
+  }
+}
+
+test "a source that's off is ignored, even if it says that it's ready" {
+  // Source 1 sticks for a round, and copies source 0 in the next, which it spends resting.
+  stuck_at = 9 * captures_per_round
+  off_at = stuck_at + captures_per_round
+  on_at = off_at + captures_per_round
+  board = board_with([
+    Defect { source: 1, symptom: :stuck(true), start: stuck_at, cure: :at(off_at) },
+    Defect { source: 1, symptom: :following(0, 0), start: off_at, cure: :at(on_at) },
+  ])
+
+  with Board = take board {
+    with Board = Unstoppable {} {
+      var driver = Driver.new()
+      _ = driver.run(10)
+      expect driver.health()[1].state is :resting
+      _ = driver.run(5)
+      expect driver.health().all(health => health.state is :healthy)
+      expect driver.health().map(health => health.failures) == [0, 1, 0]
+    }
+  }
+}
