@@ -19,7 +19,9 @@ pub unique type Driver { sources: List<Source> }
 
 // Turns every source off, so that each starts afresh at the first poll.
 pub fn Driver.new() -> Driver uses Board {
-  claim every source in result.sources { source.held is none }
+  claim last Board.source_count returned count and result.sources.size == count
+  claim every source in result.sources { source.held is none and not source.wants_power() }
+  claim switched_off(result.sources.size)
 
   count = Board.source_count()
   for number in 0..count { Board.write_control(number, 0) }
@@ -32,6 +34,18 @@ pub fn Driver.poll(edit self) -> List<u8> uses Board {
   claim last judge returned bytes and result == bytes
   claim before judge(_, judged) { last read_round returned fresh and judged == fresh }
   claim judge.calls.size == 1
+
+  // Each source that starts or ends a rest is switched off or on to match, and no other is touched.
+  claim @sources.size == old @sources.size
+  claim every number, source in @sources {
+    (Board.write_control(number) called)
+      == (source.wants_power() != (old @sources)[number].wants_power())
+  }
+
+  claim every Board.write_control(number, value) returned _ {
+    @sources.get(number) is some(source)
+      and value == if source.wants_power() { power_bit } else { 0 }
+  }
 
   readings = read_round(@sources)
   had_power = @sources.map(source => source.wants_power())
@@ -50,7 +64,15 @@ pub fn Driver.health(self) -> List<Health> { @sources.map(source => source.healt
 
 // Turns every source off, and discards what's in quarantine.
 pub fn Driver.stop(take self) uses Board {
+  claim switched_off(old @sources.size)
+
   for number in 0..@sources.size { Board.write_control(number, 0) }
+}
+
+// Each of the first `count` sources has been switched off, and none has been switched on.
+spec fn switched_off(count: Int) -> Bool {
+  (every number in 0..count { Board.write_control(number) called })
+    and every Board.write_control(_, value) returned _ { value == 0 }
 }
 
 // Reads the sources in step, so that the same position in each window is the same moment.

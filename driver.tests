@@ -67,6 +67,17 @@ test "a board with no sources gives nothing" with Board = SimulatedBoard.new([],
   expect driver.run(10).is_empty() and driver.health().is_empty()
 }
 
+test "a new driver restarts sources that were left on" {
+  with Board = board_with([Defect { source: 1, symptom: :stuck(true), cure: :restart }]) {
+    _ = raw_rounds(2)
+    var driver = Driver.new()
+    Board.capture()
+    for source in 0..3 { expect Board.read_status(source) == 0 }
+    _ = driver.run(7)
+    expect driver.health() == List.filled(3, Health { state: :healthy })
+  }
+}
+
 test "stopping turns the sources off" with Board = board_with([]) {
   var driver = Driver.new()
   _ = driver.run(4)

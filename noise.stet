@@ -65,6 +65,10 @@ pub fn run(pause: Duration = 10ms) uses Pool, Board, tasks {
         and Pool.deposit.calls.size + 1 == Driver.poll.calls.size)
   }
 
+  // It ends by turning the sources off.
+  claim Driver.stop called
+  claim before Driver.poll(_) { Driver.stop never called }
+
   var running = Driver.new()
   while tasks.yield_now() {
     bytes = running.poll()

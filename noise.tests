@@ -37,6 +37,28 @@ test "a read waits for the sources to start, and may be larger than the reserve"
   expect Pool.status().sources.is_empty()
 }
 
+test "the sources are off once the driver is stopped, whatever it was doing" {
+  with Board = SimulatedBoard.new([50, 60], 1) {
+    // It's waiting for them to warm up, or for room in the reserve.
+    tasks.limit_waits(each(15ms, 305ms), () => run())
+    for _ in 0..=simulated.warm_up_captures { Board.capture() }
+    expect Board.read_status(0) == 0 and Board.read_status(1) == 0
+  }
+}
+
+test "a read that's waiting when the driver stops is filled when it's run again" {
+  bytes = tasks.cancel_when(
+    () => read(1, 5000, forever),
+    () => with Board = SimulatedBoard.new([50, 60], 1) {
+      tasks.limit_waits(25ms, () => run())
+      _ = tasks.sleep(1h)
+      run()
+    },
+  )
+
+  expect bytes.size == 5000 and has_no_duplicates([bytes])
+}
+
 test "with no driver, only an empty read succeeds" {
   expect read(1, 0, 0s).is_empty()
   expect read(1, 1, each(0s, 1h)) fails :timed_out
