@@ -89,6 +89,73 @@ test "a read that waits out a failure gets its bytes" {
   )
 }
 
+// Runs `work` halfway through a pause of an hour, when the driver has filled the reserve.
+fn while_driver_pauses(work: fn()) {
+  tasks.cancel_when(
+    () => {
+      _ = tasks.sleep(10h + 30m)
+      expect Pool.status().available == 256
+      work()
+    },
+    () => with Board = SimulatedBoard.new([50, 60], 1) { run(pause: 1h) },
+  )
+}
+
+test "a request wakes the driver, which doesn't pause until it's filled" {
+  while_driver_pauses(() => expect read(1, 5000, 1s).size == 5000)
+}
+
+test "the driver is woken when the reserve falls below half, and not before" {
+  while_driver_pauses(() => {
+    _ = read(1, 128, 0s)
+    _ = tasks.sleep(1s)
+    expect Pool.status().available == 128
+    _ = read(1, 1, 0s)
+    _ = tasks.sleep(1s)
+    expect Pool.status().available == 256
+  })
+}
+
+// Wraps a board, and notes when each round starts.
+shared type Stopwatch { captures: Size = 0, starts: List<MonotonicTime> = [] }
+
+Stopwatch is Board {
+  forward source_count, write_control, read_status, read_data
+
+  fn capture(edit self) {
+    if @captures % 64 == 0 { @starts.push(Clock.monotonic()) }
+    @captures += 1
+
+    // Simulated time stands still while the driver polls, so only this ends one that never pauses.
+    expect @starts.size <= 30
+    Board.capture()
+  }
+}
+
+test "there's one round in each pause, while the reserve is full or no bytes are coming" {
+  with Board = SimulatedBoard.new([each(50, 100)], 1) {
+    with Board = Stopwatch {} {
+      tasks.limit_waits(205ms, () => run())
+      expect Board.starts.size == 21
+      for i in 1..21 { expect Board.starts[i] - Board.starts[i - 1] == 10ms }
+    }
+  }
+}
+
+test "a reader is woken when another gives up and leaves it enough" {
+  Pool.deposit([1, 2, 3], [])
+  start = Clock.monotonic()
+  _ = tasks.all(
+    () => expect read(1, 10, 1s) fails :timed_out,
+    () => {
+      _ = tasks.sleep(500ms)
+      expect read(2, 3, 1h) == [1, 2, 3]
+    },
+  )
+
+  expect Clock.monotonic() - start == 1s
+}
+
 test "a reader with many requests finishes after one who asks for a little less in all" {
   ends = tasks.cancel_when(
     () => tasks.map_index(11, task => {
