@@ -1,6 +1,8 @@
 // Decides whose turn it is. It only counts bytes, which stay in the reserve until a request has
 // been granted all that it asked for, so one that gives up loses nothing for the others.
 
+part line
+
 import sorted { SortedMap }
 
 // Names whoever is owed a fair share, such as a member or a connection. The program chooses it.
@@ -8,12 +10,8 @@ pub type Reader = Int
 
 internal type Ticket { reader: Reader, number: Size, pub readonly count: Size }
 
-type Request { ticket: Ticket, granted: Size = 0 }
-
-// One reader's unfilled requests, oldest first. There's always at least one.
-type Line { turn: Size, requests: Deque<Request> }
-
 pub type Shares {
+  // Only a reader who has an unfilled request has a line.
   lines: Map<Reader, Line> = Map(),
 
   // The readers who have lines, in the order of their next turns. Unlike a queue, this lets one
@@ -26,6 +24,17 @@ pub type Shares {
   // The bytes that have been granted and not yet collected.
   pub readonly promised: Size = 0,
 }
+  claim @promised == total_count(@filled) + @lines.values().sum(line => line.granted())
+
+  // No ticket is in two places, or has a number that's still to be given out.
+  claim every ticket in @filled { ticket.number <= @next_number }
+  claim every reader, line in @lines {
+    every ticket: Ticket {
+      if line.has(ticket) {
+        ticket.reader == reader and ticket.number <= @next_number and not @filled.has(ticket)
+      }
+    }
+  }
 
 pub fn Shares.new() -> Shares { Shares {} }
 
@@ -69,8 +78,7 @@ pub fn Shares.close(edit self, ticket: Ticket) {
   }
 
   edit line = @lines.get(ticket.reader) else return
-  at = line.find(ticket) else return
-  @promised -= line.requests.remove(at).granted
+  @promised -= line.remove(ticket)
   if line.requests.is_empty() {
     _ = @turns.remove(line.turn)
     _ = @lines.swap_remove(ticket.reader)
@@ -79,18 +87,10 @@ pub fn Shares.close(edit self, ticket: Ticket) {
 
 // Grants the next reader up to `share` bytes, and sends it to the back. Returns how many it needed.
 fn Shares.take_turn(edit self, share: Size) -> Size {
-  reader = @turns.pop_first()?.value else panic("a reader has a line but no turn")
   turn = @new_number()
+  reader = @turns.pop_first()?.value else panic("a reader has a line but no turn")
   edit line = @lines[reader]
-  var granted = 0
-  while granted < share and not line.requests.is_empty() {
-    edit request = line.requests[0]
-    part = min(share - granted, request.ticket.count - request.granted)
-    request.granted += part
-    granted += part
-    if request.granted == request.ticket.count { @filled.add(line.requests.remove(0).ticket) }
-  }
-
+  granted = line.grant(share, edit @filled)
   if line.requests.is_empty() {
     _ = @lines.swap_remove(reader)
   } else {
@@ -106,15 +106,4 @@ fn Shares.take_turn(edit self, share: Size) -> Size {
 fn Shares.new_number(edit self) -> Size {
   @next_number += 1
   @next_number
-}
-
-// Searches by halves, since a line is in the order of its tickets' numbers.
-fn Line.find(self, ticket: Ticket) -> Size? {
-  var low = 0, high = @requests.size
-  while low < high {
-    middle = (low + high) / 2
-    if @requests[middle].ticket.number < ticket.number { low = middle + 1 } else { high = middle }
-  }
-
-  if @requests.get(low)?.ticket == ticket { low } else { none }
 }

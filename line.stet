@@ -1,0 +1,143 @@
+// One reader's unfilled requests.
+
+part of shares
+
+type Request { ticket: Ticket, granted: Size = 0 }
+
+// The requests are oldest first.
+type Line { turn: Size, requests: Deque<Request> }
+  claim every request in @requests.items() { request.granted < request.ticket.count }
+  claim is_oldest_first(@requests.items())
+
+spec fn is_oldest_first(requests: [Request]) -> Bool {
+  every j in 0..requests.size {
+    every i in 0..j { requests[i].ticket.number < requests[j].ticket.number }
+  }
+}
+
+spec fn Line.has(self, ticket: Ticket) -> Bool { has_ticket(@requests.items(), ticket) }
+
+spec fn has_ticket(requests: [Request], ticket: Ticket) -> Bool {
+  any request in requests { request.ticket == ticket }
+}
+
+spec fn Line.granted(self) -> Int { @requests.items().sum(request => request.granted) }
+
+spec fn total_count(tickets: Set<Ticket>) -> Int { tickets.items().sum(entry => entry.key.count) }
+
+// Grants up to `share` bytes, and moves the requests that they fill to `filled`. Returns how many
+// were needed.
+fn Line.grant(edit self, share: Size, edit filled: Set<Ticket>) -> Size {
+  proved require every ticket: Ticket { not (@has(ticket) and filled.has(ticket)) }
+
+  claim result <= share and @turn == old @turn
+  claim total_count(filled) + @granted() == total_count(old filled) + (old self).granted() + result
+  claim every ticket: Ticket {
+    if @has(ticket) { (old self).has(ticket) }
+  }
+
+  claim every ticket: Ticket {
+    filled.has(ticket)
+      == ((old filled).has(ticket) or ((old self).has(ticket) and not @has(ticket)))
+  }
+
+  var granted = 0
+  while granted < share and not @requests.is_empty() {
+    invariant 0 <= granted <= share and @turn == old @turn
+    invariant total_count(filled) + @granted()
+      == total_count(old filled) + (old self).granted() + granted
+    invariant every ticket: Ticket {
+      if @has(ticket) { (old self).has(ticket) }
+    }
+
+    invariant every ticket: Ticket {
+      filled.has(ticket)
+        == ((old filled).has(ticket) or ((old self).has(ticket) and not @has(ticket)))
+    }
+
+    (part, done) = @grant_first(share - granted)
+    granted += part
+    if done is some(ticket) { filled.add(ticket) }
+  }
+
+  granted
+}
+
+// Grants up to `share` bytes to the oldest request. Returns how many it needed, and its ticket if
+// that filled it.
+fn Line.grant_first(edit self, share: Size) -> (Size, Ticket?) {
+  require not @requests.is_empty()
+
+  claim result.0 <= share and @turn == old @turn
+  claim @granted() + (result.1?.count else 0) == (old self).granted() + result.0
+  claim if result.1 is some(ticket) { (old self).has(ticket) }
+  claim every ticket: Ticket {
+    @has(ticket) == ((old self).has(ticket) and result.1 != ticket)
+  }
+
+  first = @requests[0]
+  needed = first.ticket.count - first.granted
+  if share >= needed { return (needed, @remove_at(0).ticket) }
+  @requests[0].granted += share
+  (share, none)
+}
+
+// Removes a request, if it's here, and returns what it had been granted.
+fn Line.remove(edit self, ticket: Ticket) -> Size {
+  claim @granted() == (old self).granted() - result and @turn == old @turn
+  claim every other: Ticket { @has(other) == ((old self).has(other) and other != ticket) }
+
+  at = @find(ticket) else return 0
+  @remove_at(at).granted
+}
+
+fn Line.remove_at(edit self, at: Size) -> Request {
+  require at < @requests.size
+
+  claim result == (old @requests.items())[at] and @turn == old @turn
+  claim @requests.items() == (old @requests.items()).without(at)
+  claim every ticket: Ticket {
+    @has(ticket) == ((old self).has(ticket) and ticket != result.ticket)
+  }
+
+  proof without_one(@requests.items(), at)
+  @requests.remove(at)
+}
+
+proof fn without_one(requests: [Request], at: Int) {
+  require 0 <= at < requests.size and is_oldest_first(requests)
+
+  claim is_oldest_first(requests.without(at))
+  claim every ticket: Ticket {
+    has_ticket(requests.without(at), ticket)
+      == (has_ticket(requests, ticket) and ticket != requests[at].ticket)
+  }
+
+  prove every i in 0..requests.size - 1 {
+    requests.without(at)[i] == requests[if i < at { i } else { i + 1 }]
+  }
+
+  prove every i in 0..requests.size {
+    if i != at {
+      requests.without(at)[if i < at { i } else { i - 1 }] == requests[i]
+    }
+  }
+}
+
+// Searches by halves, since a line is in the order of its tickets' numbers.
+fn Line.find(self, ticket: Ticket) -> Size? {
+  claim (result is not none) == @has(ticket)
+  claim if result is some(at) { at < @requests.size and @requests[at].ticket == ticket }
+
+  var low = 0, high = @requests.size
+  while low < high {
+    invariant 0 <= low <= high <= @requests.size
+    invariant every i in 0..low { @requests[i].ticket.number < ticket.number }
+    invariant every i in high..@requests.size { @requests[i].ticket.number >= ticket.number }
+
+    middle = (low + high) / 2
+    if @requests[middle].ticket.number < ticket.number { low = middle + 1 } else { high = middle }
+  }
+
+  if @requests.get(low)?.ticket == ticket { low } else { none }
+}
