@@ -15,6 +15,13 @@ pub unique port type Reserve {
   // Nothing else adds, changes or reorders a byte.
   claim every method except [deposit] { is_start_of(@bytes, old @bytes) }
 
+  // The bytes that have been promised to requests are really here.
+  claim @shares.promised <= @bytes.size
+
+  claim every method {
+    if (old self).is_settled() { @is_settled() }
+  }
+
 internal data Signals { filled: Notify, low: Notify }
 
 // - `available`: the bytes that a request could have without waiting.
@@ -25,10 +32,15 @@ spec fn is_start_of(part: [u8], whole: [u8]) -> Bool {
   part.size <= whole.size and part == whole[..part.size]
 }
 
+// No byte is spare while anyone waits, and the spare ones are within the capacity.
+spec fn Reserve.is_settled(self) -> Bool {
+  @bytes.size - @shares.promised <= if @shares.has_waiting() { 0 } else { @capacity }
+}
+
 // Makes an empty reserve, which keeps up to `capacity` bytes that nobody has asked for yet. A
 // request may be larger than that.
 pub fn Reserve.new(capacity: Size) -> Reserve uses tasks {
-  claim result.bytes.is_empty()
+  claim result.bytes.is_empty() and result.is_settled()
 
   Reserve { capacity, signals: Signals { filled: Notify.new(), low: Notify.new() } }
 }
@@ -38,6 +50,7 @@ pub fn Reserve.status(self) -> Status { Status { available: @available(), source
 // Adds a round's output. Whatever is neither wanted nor has room is discarded.
 internal fn Reserve.deposit(edit self, bytes: [u8], take health: List<Health>) uses tasks {
   claim is_start_of(@bytes, old @bytes + bytes)
+  claim @bytes.size == min(old @bytes.size + bytes.size, @shares.promised + @capacity)
 
   @bytes.extend(bytes)
   @health = health
@@ -79,6 +92,8 @@ internal fn Reserve.collect(edit self, ticket: Ticket) -> List<u8>? uses tasks {
 
 // Closes a request, and passes what it was promised to the others. Does nothing if it's closed.
 internal fn Reserve.withdraw(edit self, ticket: Ticket) uses tasks {
+  claim @bytes.size == min(old @bytes.size, @shares.promised + @capacity)
+
   @shares.close(ticket)
   @settle()
 }
@@ -95,6 +110,8 @@ internal fn Reserve.get_signals(self) -> Signals { @signals }
 fn Reserve.available(self) -> Size { @bytes.size - @shares.promised }
 
 fn Reserve.hand_out(edit self, count: Size) -> List<u8> {
+  proved require count <= @bytes.size - @shares.promised
+
   bytes = @bytes.split_off(@bytes.size - count)
   @release_memory(count)
   if @is_low() { @signals.low.wake_all() }
@@ -103,6 +120,9 @@ fn Reserve.hand_out(edit self, count: Size) -> List<u8> {
 
 // Grants spare bytes to whoever is waiting, and discards what's over the capacity.
 fn Reserve.settle(edit self) {
+  claim @is_settled()
+  claim @bytes.size == min(old @bytes.size, @shares.promised + @capacity)
+
   if @shares.deal(@available()) { @signals.filled.wake_all() }
   surplus = @available() - @capacity
   if surplus > 0 {

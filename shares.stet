@@ -45,7 +45,7 @@ pub fn Shares.is_filled(self, ticket: Ticket) -> Bool { @filled.has(ticket) }
 // Adds a request behind the reader's others.
 pub fn Shares.request(edit self, reader: Reader, count: Size) -> Ticket {
   require count > 0
-  claim result.count == count
+  claim result.count == count and @promised == old @promised
 
   ticket = Ticket { reader, number: @new_number(), count }
   if not @lines.has(reader) {
@@ -60,11 +60,17 @@ pub fn Shares.request(edit self, reader: Reader, count: Size) -> Ticket {
 // Grants up to `available` bytes as if it went round the waiting readers with one byte at a time.
 // Returns whether that filled a request.
 pub fn Shares.deal(edit self, available: Size) -> Bool {
+  // It grants no more than there is, and only leaves some if nobody wants more.
+  claim old @promised <= @promised <= old @promised + available
+  claim if @has_waiting() { @promised == old @promised + available }
+
   filled_before = @filled.size
   var left = available
   while left > 0 and @has_waiting() {
-    share = max(left / @lines.size, 1)
-    for _ in 0..min(@lines.size, left) { left -= @take_turn(share) }
+    invariant 0 <= left <= available and @promised + left == old @promised + available
+
+    share = left / @lines.size
+    left -= if share > 0 { @go_round(share) } else { @take_turn(1) }
   }
 
   @filled.size > filled_before
@@ -72,6 +78,10 @@ pub fn Shares.deal(edit self, available: Size) -> Bool {
 
 // Ends a request, filled or not, and releases what it was promised. Does nothing the second time.
 pub fn Shares.close(edit self, ticket: Ticket) {
+  claim @promised <= old @promised
+  claim if (old self).is_filled(ticket) { @promised == old @promised - ticket.count }
+  claim if @has_waiting() { (old self).has_waiting() }
+
   if @filled.swap_remove(ticket) {
     @promised -= ticket.count
     return
@@ -85,8 +95,24 @@ pub fn Shares.close(edit self, ticket: Ticket) {
   }
 }
 
+// Gives every waiting reader one turn. Returns how many bytes they needed.
+fn Shares.go_round(edit self, share: Size) -> Size {
+  claim result <= share * old @lines.size and @promised == old @promised + result
+
+  var granted = 0
+  for done in 0..@lines.size {
+    invariant 0 <= granted <= share * done and @promised == old @promised + granted
+
+    granted += @take_turn(share)
+  }
+
+  granted
+}
+
 // Grants the next reader up to `share` bytes, and sends it to the back. Returns how many it needed.
 fn Shares.take_turn(edit self, share: Size) -> Size {
+  claim result <= share and @promised == old @promised + result
+
   turn = @new_number()
   reader = @turns.pop_first()?.value else panic("a reader has a line but no turn")
   edit line = @lines[reader]
