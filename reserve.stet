@@ -37,6 +37,12 @@ spec fn Reserve.is_settled(self) -> Bool {
   @bytes.size - @shares.promised <= if @shares.has_waiting() { 0 } else { @capacity }
 }
 
+spec fn keeps_others_filled(before: Reserve, after: Reserve, ticket: Ticket) -> Bool {
+  every other: Ticket {
+    if other != ticket and before.is_filled(other) { after.is_filled(other) }
+  }
+}
+
 // Makes an empty reserve, which keeps up to `capacity` bytes that nobody has asked for yet. A
 // request may be larger than that.
 pub fn Reserve.new(capacity: Size) -> Reserve uses tasks {
@@ -71,6 +77,9 @@ internal fn Reserve.take_available(edit self, count: Size) -> List<u8>? uses tas
 internal fn Reserve.request(edit self, reader: Reader, count: Size) -> Ticket uses tasks {
   claim result.count == count
 
+  // The ticket is a new one.
+  claim not (old @shares).is_open(result) and not (old @shares).is_closed(result)
+
   ticket = @shares.request(reader, count)
   @settle()
   @signals.low.wake_all()
@@ -85,6 +94,13 @@ internal fn Reserve.collect(edit self, ticket: Ticket) -> List<u8>? uses tasks {
   claim old @bytes == @bytes + (result else [])
   claim if result is some(bytes) { bytes.size == ticket.count }
 
+  // A ticket is only collected once.
+  claim if result is not none {
+    @shares.is_closed(ticket) and not (old @shares).is_closed(ticket)
+  }
+
+  claim keeps_others_filled(old self, self, ticket)
+
   if not @is_filled(ticket) { return none }
   @shares.close(ticket)
   @hand_out(ticket.count)
@@ -92,6 +108,8 @@ internal fn Reserve.collect(edit self, ticket: Ticket) -> List<u8>? uses tasks {
 
 // Closes a request, and passes what it was promised to the others. Does nothing if it's closed.
 internal fn Reserve.withdraw(edit self, ticket: Ticket) uses tasks {
+  claim if (old @shares).is_open(ticket) { @shares.is_closed(ticket) }
+  claim keeps_others_filled(old self, self, ticket)
   claim @bytes.size == min(old @bytes.size, @shares.promised + @capacity)
 
   @shares.close(ticket)

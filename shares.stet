@@ -36,6 +36,36 @@ pub type Shares {
     }
   }
 
+  // A closed ticket never opens again, and a filled one stays so until it's closed.
+  claim every method { keeps_closed(old self, self) }
+  claim every method except [close] { keeps_filled(old self, self) }
+
+spec fn Shares.is_waiting(self, ticket: Ticket) -> Bool {
+  @lines.get(ticket.reader) is some(line) and line.has(ticket)
+}
+
+pub spec fn Shares.is_open(self, ticket: Ticket) -> Bool {
+  @is_waiting(ticket) or @filled.has(ticket)
+}
+
+// The ticket's number has been given out, and it has no request any more.
+pub spec fn Shares.is_closed(self, ticket: Ticket) -> Bool {
+  opaque
+  ticket.number <= @next_number and not @is_open(ticket)
+}
+
+pub spec fn keeps_closed(before: Shares, after: Shares) -> Bool {
+  every ticket: Ticket {
+    if before.is_closed(ticket) { after.is_closed(ticket) }
+  }
+}
+
+pub spec fn keeps_filled(before: Shares, after: Shares) -> Bool {
+  every ticket: Ticket {
+    if before.is_filled(ticket) { after.is_filled(ticket) }
+  }
+}
+
 pub fn Shares.new() -> Shares { Shares {} }
 
 pub fn Shares.has_waiting(self) -> Bool { not @lines.is_empty() }
@@ -46,6 +76,7 @@ pub fn Shares.is_filled(self, ticket: Ticket) -> Bool { @filled.has(ticket) }
 pub fn Shares.request(edit self, reader: Reader, count: Size) -> Ticket {
   require count > 0
   claim result.count == count and @promised == old @promised
+  claim @is_open(result) and not (old self).is_open(result) and not (old self).is_closed(result)
 
   ticket = Ticket { reader, number: @new_number(), count }
   if not @lines.has(reader) {
@@ -68,6 +99,7 @@ pub fn Shares.deal(edit self, available: Size) -> Bool {
   var left = available
   while left > 0 and @has_waiting() {
     invariant 0 <= left <= available and @promised + left == old @promised + available
+    invariant keeps_closed(old self, self) and keeps_filled(old self, self)
 
     share = left / @lines.size
     left -= if share > 0 { @go_round(share) } else { @take_turn(1) }
@@ -78,6 +110,13 @@ pub fn Shares.deal(edit self, available: Size) -> Bool {
 
 // Ends a request, filled or not, and releases what it was promised. Does nothing the second time.
 pub fn Shares.close(edit self, ticket: Ticket) {
+  claim not @is_open(ticket) and if (old self).is_open(ticket) { @is_closed(ticket) }
+  claim every other: Ticket {
+    other == ticket
+      or (@is_open(other) == (old self).is_open(other)
+        and @is_filled(other) == (old self).is_filled(other))
+  }
+
   claim @promised <= old @promised
   claim if (old self).is_filled(ticket) { @promised == old @promised - ticket.count }
   claim if @has_waiting() { (old self).has_waiting() }
@@ -102,6 +141,7 @@ fn Shares.go_round(edit self, share: Size) -> Size {
   var granted = 0
   for done in 0..@lines.size {
     invariant 0 <= granted <= share * done and @promised == old @promised + granted
+    invariant keeps_closed(old self, self) and keeps_filled(old self, self)
 
     granted += @take_turn(share)
   }
