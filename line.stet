@@ -23,6 +23,21 @@ spec fn has_ticket(requests: [Request], ticket: Ticket) -> Bool {
 
 spec fn Line.granted(self) -> Int { @requests.items().sum(request => request.granted) }
 
+// The bytes that would fill all of its requests.
+spec fn Line.wanted(self) -> Int {
+  claim result >= 0 and (result == 0) == (@requests.size == 0)
+
+  @requests.items().sum(request => request.ticket.count - request.granted)
+}
+
+spec fn lost_only_oldest(before: Line, after: Line) -> Bool {
+  every gone: Ticket {
+    every kept: Ticket {
+      if before.has(gone) and not after.has(gone) and after.has(kept) { gone.number < kept.number }
+    }
+  }
+}
+
 spec fn total_count(tickets: Set<Ticket>) -> Int { tickets.items().sum(entry => entry.key.count) }
 
 // Grants up to `share` bytes, and moves the requests that they fill to `filled`. Returns how many
@@ -30,7 +45,8 @@ spec fn total_count(tickets: Set<Ticket>) -> Int { tickets.items().sum(entry => 
 fn Line.grant(edit self, share: Size, edit filled: Set<Ticket>) -> Size {
   proved require every ticket: Ticket { not (@has(ticket) and filled.has(ticket)) }
 
-  claim result <= share and @turn == old @turn
+  claim result == min(share, (old self).wanted()) and @wanted() == (old self).wanted() - result
+  claim @turn == old @turn and lost_only_oldest(old self, self)
   claim total_count(filled) + @granted() == total_count(old filled) + (old self).granted() + result
   claim every ticket: Ticket {
     if @has(ticket) { (old self).has(ticket) }
@@ -44,6 +60,7 @@ fn Line.grant(edit self, share: Size, edit filled: Set<Ticket>) -> Size {
   var granted = 0
   while granted < share and not @requests.is_empty() {
     invariant 0 <= granted <= share and @turn == old @turn
+    invariant @wanted() == (old self).wanted() - granted and lost_only_oldest(old self, self)
     invariant total_count(filled) + @granted()
       == total_count(old filled) + (old self).granted() + granted
     invariant every ticket: Ticket {
@@ -68,7 +85,8 @@ fn Line.grant(edit self, share: Size, edit filled: Set<Ticket>) -> Size {
 fn Line.grant_first(edit self, share: Size) -> (Size, Ticket?) {
   require not @requests.is_empty()
 
-  claim result.0 <= share and @turn == old @turn
+  claim result.0 <= share and @turn == old @turn and lost_only_oldest(old self, self)
+  claim @wanted() == (old self).wanted() - result.0
   claim @granted() + (result.1?.count else 0) == (old self).granted() + result.0
   claim if result.1 is some(ticket) { (old self).has(ticket) }
   claim every ticket: Ticket {

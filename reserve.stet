@@ -57,6 +57,7 @@ pub fn Reserve.status(self) -> Status { Status { available: @available(), source
 internal fn Reserve.deposit(edit self, bytes: [u8], take health: List<Health>) uses tasks {
   claim is_start_of(@bytes, old @bytes + bytes)
   claim @bytes.size == min(old @bytes.size + bytes.size, @shares.promised + @capacity)
+  claim shares.is_fair(old @shares, @shares)
 
   @bytes.extend(bytes)
   @health = health
@@ -75,7 +76,7 @@ internal fn Reserve.take_available(edit self, count: Size) -> List<u8>? uses tas
 }
 
 internal fn Reserve.request(edit self, reader: Reader, count: Size) -> Ticket uses tasks {
-  claim result.count == count
+  claim result.reader == reader and result.count == count
 
   // The ticket is a new one.
   claim not (old @shares).is_open(result) and not (old @shares).is_closed(result)
@@ -138,7 +139,7 @@ fn Reserve.hand_out(edit self, count: Size) -> List<u8> {
 
 // Grants spare bytes to whoever is waiting, and discards what's over the capacity.
 fn Reserve.settle(edit self) {
-  claim @is_settled()
+  claim @is_settled() and shares.is_fair(old @shares, @shares)
   claim @bytes.size == min(old @bytes.size, @shares.promised + @capacity)
 
   if @shares.deal(@available()) { @signals.filled.wake_all() }

@@ -1,14 +1,14 @@
 // Decides whose turn it is. It only counts bytes, which stay in the reserve until a request has
 // been granted all that it asked for, so one that gives up loses nothing for the others.
 
-part line
+part line, fairness
 
 import sorted { SortedMap }
 
 // Names whoever is owed a fair share, such as a member or a connection. The program chooses it.
 pub type Reader = Int
 
-internal type Ticket { reader: Reader, number: Size, pub readonly count: Size }
+internal type Ticket { pub readonly reader: Reader, number: Size, pub readonly count: Size }
 
 pub type Shares {
   // Only a reader who has an unfilled request has a line.
@@ -35,6 +35,21 @@ pub type Shares {
       }
     }
   }
+
+  // A reader's requests are filled in the order in which they were made.
+  claim every done in @filled {
+    every ticket: Ticket {
+      if ticket.reader == done.reader and @is_waiting(ticket) { done.number < ticket.number }
+    }
+  }
+
+  // The readers who have lines are those who have turns.
+  claim @turns.is_valid()
+  claim every reader, line in @lines {
+    line.requests.size > 0 and line.turn <= @next_number and @turns.get(line.turn) == reader
+  }
+
+  claim every entry in @turns.entries() { @lines.get(entry.value)?.turn == entry.key }
 
   // A closed ticket never opens again, and a filled one stays so until it's closed.
   claim every method { keeps_closed(old self, self) }
@@ -75,7 +90,12 @@ pub fn Shares.is_filled(self, ticket: Ticket) -> Bool { @filled.has(ticket) }
 // Adds a request behind the reader's others.
 pub fn Shares.request(edit self, reader: Reader, count: Size) -> Ticket {
   require count > 0
-  claim result.count == count and @promised == old @promised
+  claim result.reader == reader and result.count == count and @promised == old @promised
+  claim result.number == @next_number and keeps_places(old self, self)
+  claim every other: Reader {
+    @wanted(other) == (old self).wanted(other) + if other == reader { count } else { 0 }
+  }
+
   claim @is_open(result) and not (old self).is_open(result) and not (old self).is_closed(result)
 
   ticket = Ticket { reader, number: @new_number(), count }
@@ -94,15 +114,20 @@ pub fn Shares.deal(edit self, available: Size) -> Bool {
   // It grants no more than there is, and only leaves some if nobody wants more.
   claim old @promised <= @promised <= old @promised + available
   claim if @has_waiting() { @promised == old @promised + available }
+  claim is_fair(old self, self)
 
   filled_before = @filled.size
   var left = available
   while left > 0 and @has_waiting() {
     invariant 0 <= left <= available and @promised + left == old @promised + available
     invariant keeps_closed(old self, self) and keeps_filled(old self, self)
+    invariant is_fair(old self, self)
 
     share = left / @lines.size
+    spec before = self
     left -= if share > 0 { @go_round(share) } else { @take_turn(1) }
+    proof if share == 0 { one_byte_is_fair(before, self) }
+    proof fairness_adds_up(old self, before, self)
   }
 
   @filled.size > filled_before
@@ -115,6 +140,11 @@ pub fn Shares.close(edit self, ticket: Ticket) {
     other == ticket
       or (@is_open(other) == (old self).is_open(other)
         and @is_filled(other) == (old self).is_filled(other))
+  }
+
+  claim keeps_places(old self, self)
+  claim every other: Reader {
+    other == ticket.reader or @wanted(other) == (old self).wanted(other)
   }
 
   claim @promised <= old @promised
@@ -137,21 +167,39 @@ pub fn Shares.close(edit self, ticket: Ticket) {
 // Gives every waiting reader one turn. Returns how many bytes they needed.
 fn Shares.go_round(edit self, share: Size) -> Size {
   claim result <= share * old @lines.size and @promised == old @promised + result
+  claim is_fair(old self, self)
 
   var granted = 0
   for done in 0..@lines.size {
     invariant 0 <= granted <= share * done and @promised == old @promised + granted
     invariant keeps_closed(old self, self) and keeps_filled(old self, self)
+    invariant @next_number >= old @next_number
+    invariant @due_by(old @next_number) == old @lines.size - done
+    invariant is_partway_round(old self, self, share)
 
+    proof first_is_due(self, old @next_number)
+    spec before = self
     granted += @take_turn(share)
+    proof round_goes_on(old self, before, self, share)
   }
 
+  proof round_is_fair(old self, self, share)
   granted
 }
 
 // Grants the next reader up to `share` bytes, and sends it to the back. Returns how many it needed.
 fn Shares.take_turn(edit self, share: Size) -> Size {
+  proved require @has_waiting()
+
   claim result <= share and @promised == old @promised + result
+  claim took_turn(old self, self, share)
+  claim every mark in 0..=old @next_number { @due_by(mark) == max((old self).due_by(mark) - 1, 0) }
+
+  prove every mark in 0..=@next_number {
+    (@due_by(mark) > 0) == @is_due_by(@next_reader(), mark)
+  } by {
+    first_is_due(self, mark)
+  }
 
   turn = @new_number()
   reader = @turns.pop_first()?.value else panic("a reader has a line but no turn")
