@@ -6,7 +6,7 @@ pub module
 import ./board { Board, power_bit, ready_bit }
 import ./extract { extract }
 import ./screening { Reading, is_clean, screen }
-import ./source { Source }
+import ./source { Source, has_moved_on }
 import ./window { Window, window_words }
 
 pub type Fault = screening.Fault
@@ -34,6 +34,13 @@ pub fn Driver.poll(edit self) -> List<u8> uses Board {
   claim last judge returned bytes and result == bytes
   claim before judge(_, judged) { last read_round returned fresh and judged == fresh }
   claim judge.calls.size == 1
+
+  // The round is read and judged for the driver's own sources.
+  claim read_round.calls.size == 1
+  claim before read_round(given) { given == old @sources }
+  claim last read_round returned fresh
+    and result == output_of(old @sources, fresh, @sources.size)
+    and all_moved_on(old @sources, @sources, fresh)
 
   // Each source that starts or ends a rest is switched off or on to match, and no other is touched.
   claim @sources.size == old @sources.size
@@ -157,11 +164,7 @@ fn judge(edit sources: [Source], readings: [Reading]) -> List<u8> {
 
   // Every byte comes from a window that was in quarantine.
   claim result == output_of(old sources, readings, sources.size)
-
-  // Only a window that has just passed is in quarantine now, so none is released twice.
-  claim every number, source in sources {
-    source.held is none or (source.held == readings[number].window and is_clean(readings, number))
-  }
+  claim all_moved_on(old sources, sources, readings)
 
   faults = screen(readings)
   var bytes = List<u8>()
@@ -172,6 +175,17 @@ fn judge(edit sources: [Source], readings: [Reading]) -> List<u8> {
   }
 
   bytes
+}
+
+// Each source has been given its own verdict. Only a window that has just passed is in quarantine
+// now, so none is released twice.
+spec fn all_moved_on(before: [Source], after: [Source], readings: [Reading]) -> Bool {
+  before.size == after.size and readings.size == after.size and every number, source in after {
+    passed = is_clean(readings, number)
+    has_moved_on(before[number], source, passed)
+      and source.held
+        == if passed and before[number].wants_power() { readings[number].window } else { none }
+  }
 }
 
 // What the first `count` sources output in a round: the quarantined window of each that's healthy,

@@ -46,6 +46,33 @@ pub fn Source.new() -> Source {
 
 pub fn Source.wants_power(self) -> Bool { @health.state is not :resting }
 
+// The windows that have passed in a row, as far as probation counts them.
+spec fn Source.passes(self) -> Int {
+  claim (result == 4) == (@health.state is :healthy)
+
+  match @health.state {
+    :resting | :starting => 0
+    :on_probation => min(1 + @rounds_in_state, 3)
+    :healthy => 4
+  }
+}
+
+spec fn Source.rounds_until_restart(self) -> Int {
+  claim 0 <= result <= 256 and (result == 0) == @wants_power()
+
+  if @health.state is :resting { max(@rest - @rounds_in_state, 1) } else { 0 }
+}
+
+// What a round does to a source. Only four passes in a row make it healthy, a failure on probation
+// or after it turns the source off, and every rest comes to an end.
+pub spec fn has_moved_on(before: Source, after: Source, passed: Bool) -> Bool {
+  after.passes() == (if passed and before.wants_power() { min(before.passes() + 1, 4) } else { 0 })
+    and (if before.passes() > 0 { after.wants_power() == passed })
+    and if not before.wants_power() {
+      after.rounds_until_restart() == before.rounds_until_restart() - 1
+    }
+}
+
 // Ends a round in which the source gave `window`, and the tests found `fault`. Returns the window
 // that leaves quarantine, if one does.
 pub fn Source.advance(edit self, window: Window?, fault: Fault?) -> Window? {
@@ -58,6 +85,7 @@ pub fn Source.advance(edit self, window: Window?, fault: Fault?) -> Window? {
   claim if fault is not none { @health.state is :resting | :starting }
   claim if fault is not none and was is :on_probation | :healthy { @health.state is :resting }
   claim if @health.state is :healthy { was is :on_probation | :healthy }
+  claim has_moved_on(old self, self, fault is none)
 
   // The quarantine is emptied first, so that any way out but a pass discards what it had.
   previous = @held.take()
