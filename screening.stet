@@ -72,6 +72,21 @@ pub fn screen(readings: [Reading]) -> List<Fault?> {
 }
 
 fn own_fault(reading: Reading) -> Fault? {
+  // No test is left out, and the repetition tests see all of the window before.
+  claim (result is none)
+    == (reading.window is some(window) and {
+      samples = if reading.previous is some(previous) {
+        previous[..] + window[..]
+      } else {
+        window[..]
+      }
+
+      not has_long_run(samples)
+        and not has_repeat(samples)
+        and not is_self_correlated(window)
+        and 1024 <= count_ones(window) <= 3072
+    })
+
   window = reading.window else return :silent
   var words = [u64(0); 2 * window_words], first = window_words
   words[window_words..].copy_from(window)

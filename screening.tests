@@ -33,9 +33,26 @@ test "a run that's split between two windows fails the second" {
   expect screen([Reading { window, previous }]) == [some(:stuck)]
 }
 
+test "a run of 98 samples fails however it's split between two windows" {
+  before = each(1..98)
+  var bits = random_bits(1, count: 2 * window_bits)
+  start = window_bits - before
+  bits[start - 1..start + 99].fill(false)
+  bits[start..start + 98].fill(true)
+  previous = window_of(bits[..window_bits])
+  expect screen([Reading { window: window_of(bits[window_bits..]), previous }]) == [some(:stuck)]
+}
+
 test "a window that repeats the one before it fails" {
   window = random_window(1)
   expect screen([Reading { window, previous: window }]) == [some(:repeating)]
+}
+
+test "a window fails if it has any one word of the window before it" {
+  previous = random_window(1)
+  var window = random_window(2)
+  window[63] = previous[each(0..window_words)]
+  expect screen([Reading { window, previous }]) == [some(:repeating)]
 }
 
 test "samples that tend to stay the same fail" {

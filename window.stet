@@ -9,6 +9,8 @@ pub type Window = [u64; window_words]
 pub type BitCount = Int where 0 <= it <= window_bits
 
 pub simd fn count_ones(window: Window) -> BitCount {
+  claim result == window.sum(word => word.count_ones())
+
   var ones = 0
   for word in window { ones += word.count_ones() }
   ones
