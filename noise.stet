@@ -52,6 +52,9 @@ pub fn read(reader: Reader, count: Size, timeout: Duration) -> List<u8> fails Re
   Pool.collect(waiting.ticket) else fail if tasks.is_canceled() { :canceled } else { :timed_out }
 }
 
+// However a run ends, even if its task is stopped, the pool no longer shows its sources.
+unique type Reporting {} cleanup Pool.clear_health()
+
 // Drives the board and fills the pool, until its task is canceled. Then it turns the sources off.
 //
 // It polls without a break while bytes are wanted and coming. Otherwise it waits for `pause`
@@ -59,16 +62,16 @@ pub fn read(reader: Reader, count: Size, timeout: Duration) -> List<u8> fails Re
 pub fn run(pause: Duration = 10ms) uses Pool, Board, tasks {
   // Only what a poll returned goes into the pool, and only once.
   claim before Pool.deposit(bytes, _) {
-    bytes.is_empty()
-      or (last Driver.poll returned polled
-        and bytes == polled
-        and Pool.deposit.calls.size + 1 == Driver.poll.calls.size)
+    last Driver.poll returned polled
+      and bytes == polled
+      and Pool.deposit.calls.size + 1 == Driver.poll.calls.size
   }
 
   // It ends by turning the sources off.
   claim Driver.stop called
   claim before Driver.poll(_) { Driver.stop never called }
 
+  _reporting = Reporting {}
   var running = Driver.new()
   while tasks.yield_now() {
     bytes = running.poll()
@@ -81,5 +84,4 @@ pub fn run(pause: Duration = 10ms) uses Pool, Board, tasks {
   }
 
   running.stop()
-  Pool.deposit([], [])
 }

@@ -79,6 +79,33 @@ test "when every source has failed, the reserve is used up and then reads fail" 
   )
 }
 
+test "the status shows a failure while the other source keeps the bytes coming" {
+  var board = SimulatedBoard.new([50, 60], 1)
+  board.add_defect(Defect { source: 1, symptom: :stuck(true), start: 640 })
+  tasks.cancel_when(
+    () => {
+      _ = read(1, 5000, 1s)
+      expect Pool.status().sources.map(health => health.last_fault) == [none, some(:stuck)]
+    },
+    () => with Board = copy board { run() },
+  )
+}
+
+test "the status shows no sources once a panic has stopped the driver" {
+  sim.allow_panics(1)
+  tasks.isolated(() => {
+    _ = tasks.all(
+      () => with Board = SimulatedBoard.new([50], 1) { run() },
+      () => {
+        _ = tasks.sleep(105ms)
+        panic("a bug in the driver's program")
+      },
+    )
+  }) catch tasks.StopReport(_) {}
+
+  expect Pool.status() == Status { available: 256, sources: [] }
+}
+
 test "a read that waits out a failure gets its bytes" {
   tasks.cancel_when(
     () => {

@@ -64,6 +64,8 @@ internal fn Reserve.deposit(edit self, bytes: [u8], take health: List<Health>) u
   @settle()
 }
 
+internal fn Reserve.clear_health(edit self) { @health.clear() }
+
 // Takes `count` bytes if that many are spare. None are while anyone waits, so this never goes out
 // of turn.
 internal fn Reserve.take_available(edit self, count: Size) -> List<u8>? uses tasks {
