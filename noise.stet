@@ -45,6 +45,12 @@ pub fn read(reader: Reader, count: Size, timeout: Duration) -> List<u8> fails Re
         and Pool.request(reader, count) returned ticket)
   }
 
+  // A read never puts bytes back, and one that fails has taken none.
+  claim never uses Pool.deposit
+  claim if fails {
+    not Pool.take_available returned some(_) and not Pool.collect returned some(_)
+  }
+
   if Pool.take_available(count) is some(bytes) { return bytes }
 
   waiting = Waiting { ticket: Pool.request(reader, count) }

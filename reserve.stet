@@ -22,6 +22,10 @@ pub unique port type Reserve {
     if (old self).is_settled() { @is_settled() }
   }
 
+  // A closed ticket stays closed, and only collecting or withdrawing a request ends it.
+  claim every method { shares.keeps_closed(old @shares, @shares) }
+  claim every method except [collect, withdraw] { shares.keeps_open(old @shares, @shares) }
+
 internal data Signals { filled: Notify, low: Notify }
 
 // - `available`: the bytes that a request could have without waiting.

@@ -51,9 +51,9 @@ pub type Shares {
 
   claim every entry in @turns.entries() { @lines.get(entry.value)?.turn == entry.key }
 
-  // A closed ticket never opens again, and a filled one stays so until it's closed.
+  // A closed ticket never opens again, and nothing but closing a request ends it or unfills it.
   claim every method { keeps_closed(old self, self) }
-  claim every method except [close] { keeps_filled(old self, self) }
+  claim every method except [close] { keeps_open(old self, self) }
 
 spec fn Shares.is_waiting(self, ticket: Ticket) -> Bool {
   @lines.get(ticket.reader) is some(line) and line.has(ticket)
@@ -75,9 +75,10 @@ pub spec fn keeps_closed(before: Shares, after: Shares) -> Bool {
   }
 }
 
-pub spec fn keeps_filled(before: Shares, after: Shares) -> Bool {
+pub spec fn keeps_open(before: Shares, after: Shares) -> Bool {
   every ticket: Ticket {
-    if before.is_filled(ticket) { after.is_filled(ticket) }
+    (if before.is_open(ticket) { after.is_open(ticket) })
+      and if before.is_filled(ticket) { after.is_filled(ticket) }
   }
 }
 
@@ -120,7 +121,7 @@ pub fn Shares.deal(edit self, available: Size) -> Bool {
   var left = available
   while left > 0 and @has_waiting() {
     invariant 0 <= left <= available and @promised + left == old @promised + available
-    invariant keeps_closed(old self, self) and keeps_filled(old self, self)
+    invariant keeps_closed(old self, self) and keeps_open(old self, self)
     invariant is_fair(old self, self)
 
     share = left / @lines.size
@@ -172,7 +173,7 @@ fn Shares.go_round(edit self, share: Size) -> Size {
   var granted = 0
   for done in 0..@lines.size {
     invariant 0 <= granted <= share * done and @promised == old @promised + granted
-    invariant keeps_closed(old self, self) and keeps_filled(old self, self)
+    invariant keeps_closed(old self, self) and keeps_open(old self, self)
     invariant @next_number >= old @next_number
     invariant @due_by(old @next_number) == old @lines.size - done
     invariant is_partway_round(old self, self, share)
