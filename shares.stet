@@ -3,7 +3,12 @@
 
 part line, fairness
 
+// These methods run while the pool is locked, where a panic would affect every reader.
+must only panic explicitly
+
 import sorted { SortedMap }
+
+const max_size = 1 << 56
 
 // Names whoever is owed a fair share, such as a member or a connection. The program chooses it.
 pub type Reader = Int
@@ -112,6 +117,8 @@ pub fn Shares.request(edit self, reader: Reader, count: Size) -> Ticket {
 // Grants up to `available` bytes as if it went round the waiting readers with one byte at a time.
 // Returns whether that filled a request.
 pub fn Shares.deal(edit self, available: Size) -> Bool {
+  proved require @promised + available <= max_size
+
   // It grants no more than there is, and only leaves some if nobody wants more.
   claim old @promised <= @promised <= old @promised + available
   claim if @has_waiting() { @promised == old @promised + available }
@@ -167,6 +174,8 @@ pub fn Shares.close(edit self, ticket: Ticket) {
 
 // Gives every waiting reader one turn. Returns how many bytes they needed.
 fn Shares.go_round(edit self, share: Size) -> Size {
+  proved require @promised + share * @lines.size <= max_size
+
   claim result <= share * old @lines.size and @promised == old @promised + result
   claim is_fair(old self, self)
 
@@ -190,7 +199,7 @@ fn Shares.go_round(edit self, share: Size) -> Size {
 
 // Grants the next reader up to `share` bytes, and sends it to the back. Returns how many it needed.
 fn Shares.take_turn(edit self, share: Size) -> Size {
-  proved require @has_waiting()
+  proved require @has_waiting() and @promised + share <= max_size
 
   claim result <= share and @promised == old @promised + result
   claim took_turn(old self, self, share)
@@ -203,7 +212,7 @@ fn Shares.take_turn(edit self, share: Size) -> Size {
   }
 
   turn = @new_number()
-  reader = @turns.pop_first()?.value else panic("a reader has a line but no turn")
+  reader = @turns.pop_first()?.value else never
   edit line = @lines[reader]
   granted = line.grant(share, edit @filled)
   if line.requests.is_empty() {
