@@ -241,3 +241,25 @@ test "readers on several cores get every byte once" {
     expect replies.flat_map(bytes => bytes).sorted() == List.filled_by(30, i => u8(i))
   })
 }
+
+// Bytes arrive at the very moments when readers give up.
+test "readers on several cores who time out neither lose a byte nor share one" {
+  simulate(only: [], () => {
+    replies = cores.map([0, 1, 2, 3], core => {
+      if core > 0 {
+        return read(core, 10, 1s * core) catch :timed_out { [] }
+      }
+
+      for batch in 0..3 {
+        _ = tasks.sleep(1s)
+        Pool.deposit(List.filled_by(8, i => u8(8 * batch + i)), [])
+      }
+
+      []
+    })
+
+    expect replies.all(bytes => bytes.size is 0 | 10)
+    rest = read(0, Pool.status().available, 0s)
+    expect (replies.flat_map(bytes => bytes) + rest).sorted() == List.filled_by(24, i => u8(i))
+  })
+}
