@@ -118,28 +118,7 @@ fn Line.remove_at(edit self, at: Size) -> Request {
     @has(ticket) == ((old self).has(ticket) and ticket != result.ticket)
   }
 
-  proof without_one(@requests.items(), at)
   @requests.remove(at)
-}
-
-proof fn without_one(requests: [Request], at: Int) {
-  require 0 <= at < requests.size and is_oldest_first(requests)
-
-  claim is_oldest_first(requests.without(at))
-  claim every ticket: Ticket {
-    has_ticket(requests.without(at), ticket)
-      == (has_ticket(requests, ticket) and ticket != requests[at].ticket)
-  }
-
-  prove every i in 0..requests.size - 1 {
-    requests.without(at)[i] == requests[if i < at { i } else { i + 1 }]
-  }
-
-  prove every i in 0..requests.size {
-    if i != at {
-      requests.without(at)[if i < at { i } else { i - 1 }] == requests[i]
-    }
-  }
 }
 
 // Searches by halves, since a line is in the order of its tickets' numbers.
@@ -149,7 +128,6 @@ fn Line.find(self, ticket: Ticket) -> Size? {
 
   var low = 0, high = @requests.size
   while low < high {
-    invariant 0 <= low <= high <= @requests.size
     invariant every i in 0..low { @requests[i].ticket.number < ticket.number }
     invariant every i in high..@requests.size { @requests[i].ticket.number >= ticket.number }
 

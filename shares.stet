@@ -128,7 +128,8 @@ pub fn Shares.deal(edit self, available: Size) -> Bool {
   var left = available
   while left > 0 and @has_waiting() {
     invariant 0 <= left <= available and @promised + left == old @promised + available
-    invariant keeps_closed(old self, self) and keeps_open(old self, self)
+
+    // A full round is fair, and so is a turn of one byte.
     invariant is_fair(old self, self)
 
     share = left / @lines.size
@@ -182,10 +183,10 @@ fn Shares.go_round(edit self, share: Size) -> Size {
   var granted = 0
   for done in 0..@lines.size {
     invariant 0 <= granted <= share * done and @promised == old @promised + granted
-    invariant keeps_closed(old self, self) and keeps_open(old self, self)
-    invariant @next_number >= old @next_number
-    invariant @due_by(old @next_number) == old @lines.size - done
+
+    // Those who have had their turn are behind the rest, so each reader gets just one.
     invariant is_partway_round(old self, self, share)
+    invariant @due_by(old @next_number) == old @lines.size - done
 
     proof first_is_due(self, old @next_number)
     spec before = self
