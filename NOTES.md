@@ -25,3 +25,4 @@
 - Bytes that were set aside for a waiting request stay with it until it's filled or gives up. Then they go to the other readers, or back to the reserve as far as there's room.
 - A read with a timeout of `0s` doesn't go ahead of readers who are waiting. A read of 0 bytes always succeeds.
 - Stopping the driver doesn't fail the reads that are waiting, since it can be run again.
+- If a panic stops the driver's task, the status shows no sources, but they stay powered until a driver is next started.
