@@ -90,6 +90,7 @@ fn read_round(sources: [Source]) -> List<Reading> {
 
   // Each source is asked once after each capture.
   claim Board.capture.calls.size == window_words
+  claim Board.read_status.calls.size == window_words * sources.size
   claim before Board.capture() {
     Board.read_status.calls.size == Board.capture.calls.size * sources.size
   }
@@ -115,6 +116,7 @@ fn read_round(sources: [Source]) -> List<Reading> {
   var windows = List.filled(sources.size, [u64(0); window_words])
   var is_whole = sources.map(source => source.wants_power())
   for word in 0..window_words {
+    invariant Board.read_status.calls.size == word * sources.size
     invariant windows.size == sources.size and is_whole.size == sources.size
     invariant every i in 0..sources.size {
       is_whole[i] == (sources[i].wants_power() and was_always_ready(i))
@@ -126,6 +128,7 @@ fn read_round(sources: [Source]) -> List<Reading> {
 
     Board.capture()
     for number in 0..sources.size {
+      invariant Board.read_status.calls.size == word * sources.size + number
       invariant every i in 0..sources.size {
         is_whole[i] == (sources[i].wants_power() and was_always_ready(i))
       }
