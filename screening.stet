@@ -74,18 +74,11 @@ pub fn screen(readings: [Reading]) -> List<Fault?> {
 fn own_fault(reading: Reading) -> Fault? {
   // No test is left out, and the repetition tests see all of the window before.
   claim (result is none)
-    == (reading.window is some(window) and {
-      samples = if reading.previous is some(previous) {
-        previous[..] + window[..]
-      } else {
-        window[..]
-      }
-
-      not has_long_run(samples)
-        and not has_repeat(samples)
-        and not is_self_correlated(window)
-        and 1024 <= count_ones(window) <= 3072
-    })
+    == (reading.window is some(window)
+      and not has_long_run(samples_of(reading.previous, window))
+      and not is_lopsided(window)
+      and not has_repeat(samples_of(reading.previous, window))
+      and not is_self_correlated(window))
 
   window = reading.window else return :silent
   var words = [u64(0); 2 * window_words], first = window_words
@@ -95,6 +88,9 @@ fn own_fault(reading: Reading) -> Fault? {
     first = 0
   }
 
+  // Without this step, the proof takes a long search.
+  prove words[first..] == samples_of(reading.previous, window)
+
   if has_long_run(words[first..]) { return :stuck }
   if is_lopsided(window) { return :lopsided }
   if has_repeat(words[first..]) { return :repeating }
@@ -102,9 +98,15 @@ fn own_fault(reading: Reading) -> Fault? {
   none
 }
 
+spec fn samples_of(previous: Window?, window: Window) -> [u64] {
+  if previous is some(earlier) { earlier[..] + window[..] } else { window[..] }
+}
+
 // The proportion test. It's loose because extraction removes any steady bias, so it only has to
 // notice a source that has lost most of its noise.
 fn is_lopsided(window: Window) -> Bool {
+  claim result == (count_ones(window) < 1024 or count_ones(window) > 3072)
+
   not (window_bits / 4 <= count_ones(window) <= window_bits * 3 / 4)
 }
 
