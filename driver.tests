@@ -86,15 +86,31 @@ test "stopping turns the sources off" with Board = board_with([]) {
   for source in 0..3 { expect Board.read_status(source) == 0 }
 }
 
-// Two sources that give the same samples would give the same bytes, so a leak shows as a duplicate.
-test "no bytes come twice from a follower, however late in a window it starts" (start: u8) {
-  defect = Defect { source: 1, symptom: :following(0, 0), start: 9 * captures_per_round + start }
-  with Board = board_with([defect]) {
+// The same samples would give the same bytes, so a copy that leaks shows as a duplicate.
+fn expect_no_bytes_twice(defects: [Defect], rounds: Int = 24) {
+  with Board = board_with(defects) {
     var driver = Driver.new(), seen = Set<u64>()
-    bytes = driver.run(24)
+    bytes = driver.run(rounds)
     expect bytes.size > 4000
     for at in 0..=bytes.size - 8 { expect seen.add(bytes.load_le64(at)) }
   }
+}
+
+test "no bytes come twice from a follower, however late in a window it starts" (start: u8) {
+  defect = Defect { source: 1, symptom: :following(0, 0), start: 9 * captures_per_round + start }
+  expect_no_bytes_twice([defect])
+}
+
+test "no bytes come twice from a follower that's a word or a window behind" {
+  expect_no_bytes_twice([Defect { source: 1, symptom: :following(0, each(64, 4096)) }])
+}
+
+test "no bytes come twice from a pattern that's two windows long" {
+  expect_no_bytes_twice([Defect { source: 1, symptom: :repeating(8192) }])
+}
+
+test "no bytes come twice from a source that gives each window again, inverted" {
+  expect_no_bytes_twice([Defect { source: 1, symptom: :repeating(4096), flips: 100 }])
 }
 
 // Reads a board that's never restarted, and returns the windows of each round. The simulation's
@@ -173,6 +189,12 @@ test "no byte comes from a window that a glitch of half a window or more touched
 test "a pattern that comes and goes inside one window is withheld" {
   start = 9 * captures_per_round + 10
   defect = Defect { source: 1, symptom: :repeating(777), start, cure: :at(start + 6) }
+  expect_only_sound_windows([defect], 1)
+}
+
+test "a source that follows another for just 256 samples is withheld" {
+  start = 9 * captures_per_round + 10
+  defect = Defect { source: 1, symptom: :following(0, 0), start, cure: :at(start + 4) }
   expect_only_sound_windows([defect], 1)
 }
 
