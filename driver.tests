@@ -1,4 +1,4 @@
-import ./simulated { Cure, Defect, SimulatedBoard, Symptom }
+import ./simulated { Cure, Defect, Delay, Period, SimulatedBoard, Symptom }
 
 const captures_per_round = 64
 
@@ -184,6 +184,46 @@ test "no byte comes from a window that a glitch of half a window or more touched
   first = 7 * captures_per_round + Int(start)
   cure = Cure.at(first + 32 + Int(extra_length))
   expect_only_sound_windows([Defect { source: 2, symptom, start: first, cure }], seed)
+}
+
+// Where a source's samples are copied from, at any distance that the board can simulate.
+type Original = itself(Period) | neighbor(Delay)
+
+fn copying(original: Original, is_inverted: Bool, start: Size, cure: Cure) -> Defect {
+  symptom: Symptom = match original {
+    :itself(period) => :repeating(period)
+    :neighbor(delay) => :following(0, delay)
+  }
+
+  Defect { source: 2, symptom, flips: if is_inverted { 100 } else { 0 }, start, cure }
+}
+
+test "no byte comes from a window that a copy of 192 samples or more touched" (
+  original: Original,
+  is_inverted: Bool,
+  start: u8,
+  extra_length: u8,
+  seed: Int,
+) {
+  first = 7 * captures_per_round + Int(start)
+  cure = Cure.at(first + 3 + Int(extra_length))
+  expect_only_sound_windows([copying(original, is_inverted, first, cure)], seed)
+}
+
+// Source 0 misses a capture too, so that the two may rest and restart at different times.
+test "no bytes come twice from a source that goes on copying through its restarts" (
+  original: Original,
+  is_inverted: Bool,
+  start: u16,
+  missed: u16,
+) {
+  gap = Int(missed) % 1024
+  defects = [
+    copying(original, is_inverted, Int(start) % 1024, :incurable),
+    Defect { source: 0, symptom: :silent, start: gap, cure: :at(gap + 1) },
+  ]
+
+  expect_no_bytes_twice(defects, rounds: 40)
 }
 
 test "a pattern that comes and goes inside one window is withheld" {
