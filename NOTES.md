@@ -2,7 +2,8 @@
 
 ## Open questions about the spec
 - **Which sources are neighbors?** The spec gives no layout, so every source is compared with every other.
-- **Which of two correlated sources is at fault?** Their bits can't tell us, so both fail.
+- **Which of two correlated sources is at fault?** Their bits can't always tell us, so both fail, even if one is plainly later.
+- **How far back, and how loosely, can a source repeat or follow?** Exact copies are sought 16,320 samples back, which is as far as the simulated board can copy. Noisy ones are only sought 16 samples back in another source and 32 in the same one. Counting bits at every lag would find the rest, for up to 1,000 times the correlation tests' work.
 - **Does "repeats" mean one bit or a pattern?** Both fail the repetition test.
 - **Is passing its own window enough?** A fault that begins late in a window can be too short to fail it. So a window stays in quarantine until the next one from its source has passed too, which is one window longer than the spec asks.
 - **What's a fair share?** Readers who are waiting get equal numbers of bytes, however many requests each has made.

@@ -5,9 +5,9 @@ pub module
 
 import ./board { Board, power_bit, ready_bit }
 import ./extract { extract }
-import ./screening { Reading, is_clean, screen }
+import ./screening { is_clean, screen }
 import ./source { Source, has_moved_on }
-import ./window { Window, window_words }
+import ./window { Reading, Window, remember, window_words }
 
 pub type Fault = screening.Fault
 pub type Health = source.Health
@@ -111,7 +111,7 @@ fn read_round(sources: [Source]) -> List<Reading> {
     if reading.window is some(window) { window[..] == words_from(number, Board.read_data.calls) }
   }
 
-  claim every number, reading in result { reading.previous == sources[number].held }
+  claim every number, reading in result { reading.recent == sources[number].recent }
 
   var windows = List.filled(sources.size, [u64(0); window_words])
   var is_whole = sources.map(source => source.wants_power())
@@ -149,7 +149,7 @@ fn read_round(sources: [Source]) -> List<Reading> {
 
   List.filled_by(sources.size, number => Reading {
     window: if is_whole[number] { windows[number] } else { none },
-    previous: sources[number].held,
+    recent: sources[number].recent,
   })
 }
 
@@ -181,11 +181,12 @@ fn judge(edit sources: [Source], readings: [Reading]) -> List<u8> {
 }
 
 // Each source has been given its own verdict. Only a window that has just passed is in quarantine
-// now, so none is released twice.
+// now, so none is released twice. Every window is remembered, even if it failed.
 spec fn all_moved_on(before: [Source], after: [Source], readings: [Reading]) -> Bool {
   before.size == after.size and readings.size == after.size and every number, source in after {
     passed = is_clean(readings, number)
     has_moved_on(before[number], source, passed)
+      and source.recent == remember(before[number].recent, readings[number].window)
       and source.held
         == if passed and before[number].wants_power() { readings[number].window } else { none }
   }

@@ -1,12 +1,11 @@
 // The repetition tests, which look for one bit or a pattern that comes again.
 
-import ./window { straddle, window_words }
+import ./seen { Seen, are_alike }
+import ./window { Reading, recent_rounds, straddle, window_words }
 
 // SP 800-90B's cutoff, 1 + 40 / H, for a false alarm in 2^40 samples. H is 0.415 bits, for the
 // most biased source that the proportion test allows.
 const run_cutoff = 98
-
-const hash_bits = 14
 
 // Whether `run_cutoff` samples in a row are equal. That's more than a word, so only the runs that
 // touch a word's ends have to be counted.
@@ -25,30 +24,44 @@ pub fn has_long_run(words: [u64]) -> Bool {
   false
 }
 
-// Whether 64 samples equal an earlier word. A repeated stretch seldom starts on a word's boundary,
-// so every shift is tried across each fourth pair of words in the last window. Any stretch of six
-// words has such a pair in it, and the last pair is one.
-pub simd fn has_repeat(words: [u64]) -> Bool {
-  // This has a flag for each hash. It only saves searching for most of the words that are new.
-  var seen = [false; 1 << hash_bits]
-  for i, word in words {
-    if seen[hash(word)] and words[..i].has(word) { return true }
+// Looks in each window for 64 samples in a row that are like a word which was read before them, in
+// this round or a recent one. Returns the source of that word, which may be the window's own.
+pub simd fn find_origins(readings: [Reading]) -> List<Size?> {
+  claim result.size == readings.size
 
-    left = words.size - i
-    if left <= window_words and left % 4 == 2 {
-      next = words[i + 1]
-      var hashes = [u32(0); 64]
-      for shift in 0..64 { hashes[shift] = hash(straddle(word, next, shift)) }
-      for shift in 1..64 {
-        if seen[hashes[shift]] and words[..i].has(straddle(word, next, shift)) { return true }
-      }
+  var seen = Seen.new(readings.size * (recent_rounds + 1) * window_words)
+  for source, reading in readings {
+    for recent in reading.recent {
+      window = recent else continue
+      for word in window { seen.add(word, source) }
     }
-
-    seen[hash(word)] = true
   }
 
-  false
+  var origins: List<Size?> = List.filled(readings.size, none)
+  for at in 0..window_words {
+    for source, reading in readings {
+      window = reading.window else continue
+      if origins[source] is none {
+        before: u64? = if at > 0 { window[at - 1] } else { reading.previous()?.last() }
+        origins[source] = origin_of(seen, before, window[at])
+      }
+
+      seen.add(window[at], source)
+    }
+  }
+
+  origins
 }
 
-// Only the low half counts, since vectors multiply 32-bit numbers much faster.
-inline fn hash(word: u64) -> u32 { (u32.wrap(word) *% 0x9e37_79b1) >> (32 - hash_bits) }
+// A copy seldom starts on a word's boundary, so this tries all the stretches that end in `word`.
+inline fn origin_of(seen: Seen, before: u64?, word: u64) -> Size? {
+  if before is some(low) and seen.may_have_any(low, word) {
+    for shift in 1..64 {
+      // These overlap `low`, so it would only take a run of 65 for them to be like it.
+      samples = straddle(low, word, shift)
+      if not are_alike(samples, low) and seen.source_of(samples) is some(source) { return source }
+    }
+  }
+
+  seen.source_of(word)
+}

@@ -1,8 +1,8 @@
 // Runs every health test on the windows that the sources gave in one round.
 
 import ./correlation { are_correlated, is_self_correlated }
-import ./repetition { has_long_run, has_repeat }
-import ./window { Window, count_ones, window_bits, window_words }
+import ./repetition { find_origins, has_long_run }
+import ./window { Reading, Window, count_ones, window_bits, window_words }
 
 // Why a window failed. One that would fail several tests is given the first of these.
 //
@@ -27,10 +27,6 @@ Fault is Shown {
   }
 }
 
-// What one source gave. `window` is none if it missed a capture. `previous` is the window just
-// before, if it has been running since then, in which a run or a pattern may have begun.
-pub data Reading { window: Window?, previous: Window? = none }
-
 // The window is whole, passes its own tests, and is independent of every other one, even of those
 // that failed.
 pub spec fn is_clean(readings: [Reading], source: Int) -> Bool {
@@ -40,19 +36,48 @@ pub spec fn is_clean(readings: [Reading], source: Int) -> Bool {
 // The same, counting only the lower sources before `low_end` and the higher ones before `high_end`.
 spec fn is_clean_among(readings: [Reading], source: Int, low_end: Int, high_end: Int) -> Bool {
   0 <= source < readings.size
-    and own_fault(readings[source]) is none
+    and passes_first_tests(readings, source)
     and every other in 0..readings.size {
       (if other < low_end { not are_linked(readings[other], readings[source]) })
         and if source < other < high_end { not are_linked(readings[source], readings[other]) }
     }
 }
 
+// These are all the tests but cross-correlation.
+spec fn passes_first_tests(readings: [Reading], source: Int) -> Bool {
+  opaque
+  readings.get(source) is some(reading)
+    and own_fault(reading, repeats: false) is none
+    and is_unshared(readings, source)
+}
+
+// It's neither a copy nor the original of one.
+spec fn is_unshared(readings: [Reading], source: Int) -> Bool {
+  every other in 0..readings.size {
+    if origin_for(readings, other) is some(origin) { other != source and origin != source }
+  }
+}
+
+// Claims can only call `find_origins` through an ordinary function with an optional result.
+fn origin_for(readings: [Reading], source: Int) -> Size? { find_origins(readings)[source] }
+
 // Returns the fault of each reading, or none if it passed.
 pub fn screen(readings: [Reading]) -> List<Fault?> {
   claim result.size == readings.size
   claim every source in 0..readings.size { (result[source] is none) == is_clean(readings, source) }
 
-  var faults = readings.map(reading => own_fault(reading))
+  origins = find_origins(readings)
+  prove every i in 0..readings.size { origin_for(readings, i) == origins[i] }
+  var faults = List<Fault?>()
+  for source, reading in readings {
+    invariant every i in 0..source { (faults[i] is none) == passes_first_tests(readings, i) }
+
+    fault = own_fault(reading, origins[source] == source) else copy_fault(origins, source)
+    prove (copy_fault(origins, source) is none) == is_unshared(readings, source)
+    prove (fault is none) == passes_first_tests(readings, source)
+    faults.push(fault)
+  }
+
   for high in 0..readings.size {
     for low in 0..high {
       invariant every i in 0..readings.size {
@@ -71,29 +96,37 @@ pub fn screen(readings: [Reading]) -> List<Fault?> {
   faults
 }
 
-fn own_fault(reading: Reading) -> Fault? {
-  // No test is left out, and the repetition tests see all of the window before.
+// Both a copy and its original fail, since one disturbance may have reached the two sources.
+fn copy_fault(origins: [Size?], source: Size) -> Fault? {
+  claim (result is none) == (origins[source] is none and not origins.has(source))
+
+  other = try (origins[source] else origins.find(source))
+  :correlated(other)
+}
+
+fn own_fault(reading: Reading, repeats: Bool) -> Fault? {
+  // No test is left out, and a run may begin anywhere in the window before.
   claim (result is none)
     == (reading.window is some(window)
-      and not has_long_run(samples_of(reading.previous, window))
+      and not has_long_run(samples_of(reading.previous(), window))
       and not is_lopsided(window)
-      and not has_repeat(samples_of(reading.previous, window))
+      and not repeats
       and not is_self_correlated(window))
 
   window = reading.window else return :silent
   var words = [u64(0); 2 * window_words], first = window_words
   words[window_words..].copy_from(window)
-  if reading.previous is some(previous) {
+  if reading.previous() is some(previous) {
     words[..window_words].copy_from(previous)
     first = 0
   }
 
   // Without this step, the proof takes a long search.
-  prove words[first..] == samples_of(reading.previous, window)
+  prove words[first..] == samples_of(reading.previous(), window)
 
   if has_long_run(words[first..]) { return :stuck }
   if is_lopsided(window) { return :lopsided }
-  if has_repeat(words[first..]) { return :repeating }
+  if repeats { return :repeating }
   if is_self_correlated(window) { return :self_correlated }
   none
 }

@@ -5,6 +5,10 @@ fn screen_windows(windows: [Window]) -> List<Fault?> {
   screen(windows.map(window => Reading { window }))
 }
 
+fn after(previous: Window, window: Window) -> Reading {
+  Reading { window, recent: [none, none, none, previous] }
+}
+
 test "independent sources pass, even if they're biased" (seed: i32) {
   windows = [30, 50, 69, 70].map(percent => random_window(Int(seed) * 100 + percent, percent))
   expect screen_windows(windows) == [none, none, none, none]
@@ -30,7 +34,7 @@ test "a run that's split between two windows fails the second" {
   previous[63] = u64.max_value()
   window[0] = u64.max_value() >> 20
   expect screen_windows([previous, window]) == [none, none]
-  expect screen([Reading { window, previous }]) == [some(:stuck)]
+  expect screen([after(previous, window)]) == [some(:stuck)]
 }
 
 test "a run of 98 samples fails however it's split between two windows" {
@@ -40,19 +44,19 @@ test "a run of 98 samples fails however it's split between two windows" {
   bits[start - 1..start + 99].fill(false)
   bits[start..start + 98].fill(true)
   previous = window_of(bits[..window_bits])
-  expect screen([Reading { window: window_of(bits[window_bits..]), previous }]) == [some(:stuck)]
+  expect screen([after(previous, window_of(bits[window_bits..]))]) == [some(:stuck)]
 }
 
 test "a window that repeats the one before it fails" {
   window = random_window(1)
-  expect screen([Reading { window, previous: window }]) == [some(:repeating)]
+  expect screen([after(window, window)]) == [some(:repeating)]
 }
 
 test "a window fails if it has any one word of the window before it" {
   previous = random_window(1)
   var window = random_window(2)
   window[63] = previous[each(0..window_words)]
-  expect screen([Reading { window, previous }]) == [some(:repeating)]
+  expect screen([after(previous, window)]) == [some(:repeating)]
 }
 
 test "samples that tend to stay the same fail" {
@@ -70,4 +74,11 @@ test "a window that shares bits with a failed one fails too" {
   var broken = random_window(1)
   broken[..4].fill(0)
   expect screen_windows([broken, random_window(1)]) == [some(:stuck), some(:correlated(0))]
+}
+
+test "a distant copy fails along with its original, and the source between them doesn't" {
+  var readings = [1, 2, 3].map(seed => Reading { window: random_window(seed) })
+  (leader, follower) = each((0, 2), (2, 0))
+  readings[leader].recent[each(0..4)] = readings[follower].window
+  expect screen(readings) == [some(:correlated(2)), none, some(:correlated(0))]
 }

@@ -3,7 +3,7 @@
 // Time is counted in rounds, each of which reads one window from every source.
 
 import ./screening { Fault }
-import ./window { Window }
+import ./window { Recent, Window, recent_rounds, remember }
 
 // A source that has been powered on has this many rounds to give a whole window.
 const start_rounds = 16
@@ -31,6 +31,9 @@ pub type Source {
 
   // The quarantine. It has the last window, which passed, until the next one has passed too.
   pub readonly held: Window? = none,
+
+  // This outlasts a failure, since another source may yet copy what this one gave.
+  pub readonly recent: Recent = [none; recent_rounds],
 
   rounds_in_state: Size = 0,
   rest: Rest = first_rest_rounds,
@@ -80,12 +83,15 @@ pub fn Source.advance(edit self, window: Window?, fault: Fault?) -> Window? {
 
   claim result == if fault is none and was is :healthy { old @held } else { none }
   claim @held == if fault is none and was is not :resting { window } else { none }
+  claim @recent == remember(old @recent, window)
 
   // A failure turns the source off, and the only way back is through probation.
   claim if fault is not none { @health.state is :resting | :starting }
   claim if fault is not none and was is :on_probation | :healthy { @health.state is :resting }
   claim if @health.state is :healthy { was is :on_probation | :healthy }
   claim has_moved_on(old self, self, fault is none)
+
+  @recent = remember(@recent, window)
 
   // The quarantine is emptied first, so that any way out but a pass discards what it had.
   previous = @held.take()
