@@ -1,7 +1,7 @@
 // The repetition tests, which look for one bit or a pattern that comes again.
 
 import ./seen { Seen, are_alike }
-import ./window { Reading, recent_rounds, straddle, window_words }
+import ./window { Reading, Window, recent_rounds, straddle, window_words }
 
 // SP 800-90B's cutoff, 1 + 40 / H, for a false alarm in 2^40 samples. H is 0.415 bits, for the
 // most biased source that the proportion test allows.
@@ -28,22 +28,33 @@ pub fn has_long_run(words: [u64]) -> Bool {
 // this round or a recent one. Returns the source of that word, which may be the window's own.
 pub simd fn find_origins(readings: [Reading]) -> List<Size?> {
   claim result.size == readings.size
-
-  var seen = Seen.new(readings.size * (recent_rounds + 1) * window_words)
-  for source, reading in readings {
-    for recent in reading.recent {
-      window = recent else continue
-      for word in window { seen.add(word, source) }
-    }
+  claim every source in 0..readings.size {
+    (result[source] is none) == every at in 0..window_words { is_new(readings, source, at) }
   }
 
+  var seen = recent_words(readings)
   var origins: List<Size?> = List.filled(readings.size, none)
   for at in 0..window_words {
+    invariant every samples: u64 {
+      seen.has(samples) == was_read_before(readings, 0, at, samples)
+    }
+
+    invariant every i in 0..readings.size {
+      (origins[i] is none) == every done in 0..at { is_new(readings, i, done) }
+    }
+
     for source, reading in readings {
+      invariant every samples: u64 {
+        seen.has(samples) == was_read_before(readings, source, at, samples)
+      }
+
+      invariant every i in 0..readings.size {
+        (origins[i] is none) == every done in 0..at + Int(i < source) { is_new(readings, i, done) }
+      }
+
       window = reading.window else continue
       if origins[source] is none {
-        before: u64? = if at > 0 { window[at - 1] } else { reading.previous()?.last() }
-        origins[source] = origin_of(seen, before, window[at])
+        origins[source] = origin_of(seen, word_before(reading, at), window[at])
       }
 
       seen.add(window[at], source)
@@ -53,8 +64,91 @@ pub simd fn find_origins(readings: [Reading]) -> List<Size?> {
   origins
 }
 
+// None of the stretches of 64 samples that end in the source's word `at` had been read before.
+spec fn is_new(readings: [Reading], source: Int, at: Int) -> Bool {
+  reading = readings.get(source) else return true
+  word = reading.window?.get(at) else return true
+  not was_read_before(readings, source, at, word)
+    and if word_before(reading, at) is some(low) {
+      every shift in 1..64 {
+        samples = straddle(low, word, shift)
+        are_alike(samples, low) or not was_read_before(readings, source, at, samples)
+      }
+    }
+}
+
+// Some source gave a word like `samples` in a recent round, or in this one before `source` gave its
+// word `at`.
+spec fn was_read_before(readings: [Reading], source: Int, at: Int, samples: u64) -> Bool {
+  any other, reading in readings {
+    was_recent(reading, samples) or is_among(reading.window, at + Int(other < source), samples)
+  }
+}
+
+spec fn was_recent(reading: Reading, samples: u64) -> Bool {
+  any window in reading.recent { is_among(window, window_words, samples) }
+}
+
+spec fn is_among(window: Window?, count: Int, samples: u64) -> Bool {
+  window is some(words) and any at, word in words { at < count and are_alike(word, samples) }
+}
+
+inline fn recent_words(readings: [Reading]) -> Seen {
+  claim every samples: u64 {
+    result.has(samples) == any reading in readings { was_recent(reading, samples) }
+  }
+
+  var seen = Seen.new(readings.size * (recent_rounds + 1) * window_words)
+  for source, reading in readings {
+    invariant every samples: u64 {
+      seen.has(samples) == any i in 0..source { was_recent(readings[i], samples) }
+    }
+
+    spec others = seen
+    for round, window in reading.recent {
+      invariant every samples: u64 {
+        seen.has(samples)
+          == (others.has(samples)
+            or any i in 0..round { is_among(reading.recent[i], window_words, samples) })
+      }
+
+      add_window(edit seen, window, source)
+    }
+  }
+
+  seen
+}
+
+fn add_window(edit seen: Seen, window: Window?, source: Size) {
+  claim every samples: u64 {
+    seen.has(samples) == ((old seen).has(samples) or is_among(window, window_words, samples))
+  }
+
+  words = window else return
+  for at, word in words {
+    invariant every samples: u64 {
+      seen.has(samples) == ((old seen).has(samples) or is_among(window, at, samples))
+    }
+
+    seen.add(word, source)
+  }
+}
+
+inline fn word_before(reading: Reading, at: Int) -> u64? {
+  if at > 0 { reading.window?.get(at - 1) } else { reading.previous()?.last() }
+}
+
 // A copy seldom starts on a word's boundary, so this tries all the stretches that end in `word`.
 inline fn origin_of(seen: Seen, before: u64?, word: u64) -> Size? {
+  claim (result is none)
+    == (not seen.has(word)
+      and if before is some(low) {
+        every shift in 1..64 {
+          samples = straddle(low, word, shift)
+          are_alike(samples, low) or not seen.has(samples)
+        }
+      })
+
   if before is some(low) and seen.may_have_any(low, word) {
     for shift in 1..64 {
       // These overlap `low`, so it would only take a run of 65 for them to be like it.

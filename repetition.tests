@@ -1,5 +1,5 @@
 import ./samples { bits_of, random_bits, random_window, window_of }
-import ./window { Window, remember, window_bits }
+import ./window { remember, window_bits }
 
 fn plain_longest_run(bits: [Bool]) -> Int {
   var longest = 0, run = 0

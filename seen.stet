@@ -34,11 +34,14 @@ pub fn Seen.new(expected: Size) -> Seen {
 pub inline fn are_alike(a: u64, b: u64) -> Bool { a == b or a == ~b }
 
 pub spec fn Seen.has(self, samples: u64) -> Bool {
+  opaque
   any entry in @entries { are_alike(entry.word, samples) }
 }
 
 pub inline fn Seen.add(edit self, word: u64, source: Size) {
-  claim @entries == old @entries + [Entry { word, source }]
+  claim every samples: u64 {
+    @has(samples) == ((old self).has(samples) or are_alike(word, samples))
+  }
 
   prove fingerprint(~word) == fingerprint(word) by bits
   prove changes(~word) == changes(word) by bits
