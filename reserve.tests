@@ -1,3 +1,5 @@
+import sim
+
 fn counting(from: Int, count: Size) -> List<u8> { List.filled_by(count, i => u8(from + i)) }
 
 test "an empty reserve gives nothing but an empty read" {
@@ -37,6 +39,21 @@ test "a request that gives up leaves its bytes to the others" {
   reserve.withdraw(large)
   expect reserve.collect(small) == counting(4, 6)
   expect reserve.status().available == 4
+}
+
+// A deposit that's far over the capacity needs new memory, unless the reserve has kept some.
+fn has_given_memory_back(edit reserve: Reserve) -> Bool {
+  bytes = List.filled(8 * reserve.capacity, u8(0))
+  sim.bytes_allocated(() => reserve.deposit(bytes, [])) >= bytes.size
+}
+
+test "the reserve gives its memory back after one large request, or a crowd of small ones" {
+  var reserve = Reserve.new(1000)
+  readers = each(1, 100)
+  tickets = List.filled_by(readers, reader => reserve.request(reader, 100_000 / readers))
+  reserve.deposit(List.filled(100_000, u8(0)), [])
+  for ticket in tickets { expect reserve.collect(ticket) is not none }
+  expect has_given_memory_back(edit reserve)
 }
 
 type Amount = Int where 1 <= it <= 20
