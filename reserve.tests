@@ -41,10 +41,11 @@ test "a request that gives up leaves its bytes to the others" {
   expect reserve.status().available == 4
 }
 
-// A deposit that's far over the capacity needs new memory, unless the reserve has kept some.
+// A deposit only allocates the room that the list lacks. So this allows the list spare room for
+// four times the capacity.
 fn has_given_memory_back(edit reserve: Reserve) -> Bool {
   bytes = List.filled(8 * reserve.capacity, u8(0))
-  sim.bytes_allocated(() => reserve.deposit(bytes, [])) >= bytes.size
+  sim.bytes_allocated(() => reserve.deposit(bytes, [])) >= bytes.size / 2
 }
 
 test "the reserve gives its memory back after one large request, or a crowd of small ones" {
@@ -86,4 +87,21 @@ test "each byte is given out at most once, and none is lost while there's room" 
   for ticket in tickets { reserve.withdraw(ticket) }
   given.append(reserve.take_available(deposited - given.size) else [])
   expect given.sorted() == counting(0, deposited)
+}
+
+// Each request is for some hundreds of bytes, and its reader either collects it or gives up.
+test "the reserve gives its memory back, however its requests end" (
+  requests: List<(Amount, Bool)>,
+  percent_filled: u8,
+) {
+  var reserve = Reserve.new(500), tickets = List<Ticket>()
+  for reader, (amount, _) in requests { tickets.push(reserve.request(reader, 100 * amount)) }
+  wanted = tickets.sum(ticket => ticket.count)
+  reserve.deposit(List.filled(wanted * Int(percent_filled) / 100, u8(0)), [])
+  for reader, (_, collects) in requests {
+    if collects { _ = reserve.collect(tickets[reader]) }
+    reserve.withdraw(tickets[reader])
+  }
+
+  expect has_given_memory_back(edit reserve)
 }
