@@ -7,6 +7,7 @@ part of noise
 // is unique because a copy would give them out again.
 pub unique port type Reserve {
   bytes: List<u8> = [],
+  peak_size: Size = 0,  // The most that `bytes` has held since it last gave memory back.
   capacity: Size,
   shares: Shares = Shares.new(),
   health: List<Health> = [],
@@ -64,6 +65,7 @@ internal fn Reserve.deposit(edit self, bytes: [u8], take health: List<Health>) u
   claim shares.is_fair(old @shares, @shares)
 
   @bytes.extend(bytes)
+  @peak_size = max(@peak_size, @bytes.size)
   @health = health
   @settle()
 }
@@ -138,7 +140,7 @@ fn Reserve.hand_out(edit self, count: Size) -> List<u8> {
   proved require count <= @bytes.size - @shares.promised
 
   bytes = @bytes.split_off(@bytes.size - count)
-  @release_memory(count)
+  @release_memory()
   if @is_low() { @signals.low.wake_all() }
   bytes
 }
@@ -152,11 +154,14 @@ fn Reserve.settle(edit self) {
   surplus = @available() - @capacity
   if surplus > 0 {
     @bytes.truncate(@bytes.size - surplus)
-    @release_memory(surplus)
+    @release_memory()
   }
 }
 
-// One huge request shouldn't leave the list huge for good.
-fn Reserve.release_memory(edit self, removed: Size) {
-  if removed > @bytes.size + @capacity { @bytes.shrink_to_fit() }
+// Neither a huge request nor a crowd of small ones should leave the list huge for good.
+fn Reserve.release_memory(edit self) {
+  if @peak_size > 2 * @bytes.size + @capacity {
+    @bytes.shrink_to_fit()
+    @peak_size = @bytes.size
+  }
 }
