@@ -263,3 +263,11 @@ test "readers on several cores who time out neither lose a byte nor share one" {
     expect (replies.flat_map(bytes => bytes) + rest).sorted() == List.filled_by(24, i => u8(i))
   })
 }
+
+test "a read that can't wait doesn't keep the reserve from a reader on another core" {
+  Pool.deposit([1, 2, 3], [])
+  simulate(only: [], () => {
+    replies = cores.map([10, 3], count => read(count, count, 0s) catch :timed_out { [] })
+    expect replies[0].is_empty() and replies[1] == [1, 2, 3]
+  })
+}
