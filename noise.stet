@@ -51,6 +51,9 @@ pub fn read(reader: Reader, count: Size, timeout: Duration) -> List<u8> fails Re
     not Pool.take_available returned some(_) and not Pool.collect returned some(_)
   }
 
+  // A request has bytes set aside for it, so only a read that can wait may make one.
+  claim before Pool.request(_, _) { timeout > 0s }
+
   if Pool.take_available(count) is some(bytes) { return bytes }
 
   waiting = Waiting { ticket: Pool.request(reader, count) }
