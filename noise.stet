@@ -55,10 +55,15 @@ pub fn read(reader: Reader, count: Size, timeout: Duration) -> List<u8> fails Re
   claim before Pool.request(_, _) { timeout > 0s }
 
   if Pool.take_available(count) is some(bytes) { return bytes }
+  if timeout <= 0s or tasks.is_canceled() { fail why_unfilled() }
 
   waiting = Waiting { ticket: Pool.request(reader, count) }
   _ = Pool.get_signals().filled.wait_until(timeout, () => Pool.is_filled(waiting.ticket))
-  Pool.collect(waiting.ticket) else fail if tasks.is_canceled() { :canceled } else { :timed_out }
+  Pool.collect(waiting.ticket) else fail why_unfilled()
+}
+
+fn why_unfilled() -> ReadError {
+  if tasks.is_canceled() { :canceled } else { :timed_out }
 }
 
 // However a run ends, even if its task is stopped, the pool no longer shows its sources.

@@ -271,3 +271,8 @@ test "a read that can't wait doesn't keep the reserve from a reader on another c
     expect replies[0].is_empty() and replies[1] == [1, 2, 3]
   })
 }
+
+test "a read in a canceled task has nothing set aside for it" {
+  expect tasks.limit_waits(0s, () => read(1, 10, forever)) fails :canceled
+  expect Pool.request.calls.is_empty()
+}
