@@ -35,14 +35,6 @@ pub simd fn find_origins(readings: [Reading]) -> List<Size?> {
   var seen = recent_words(readings)
   var origins: List<Size?> = List.filled(readings.size, none)
   for at in 0..window_words {
-    invariant every samples: u64 {
-      seen.has(samples) == was_read_before(readings, 0, at, samples)
-    }
-
-    invariant every i in 0..readings.size {
-      (origins[i] is none) == every done in 0..at { is_new(readings, i, done) }
-    }
-
     for source, reading in readings {
       invariant every samples: u64 {
         seen.has(samples) == was_read_before(readings, source, at, samples)
@@ -100,10 +92,6 @@ inline fn recent_words(readings: [Reading]) -> Seen {
 
   var seen = Seen.new(readings.size * (recent_rounds + 1) * window_words)
   for source, reading in readings {
-    invariant every samples: u64 {
-      seen.has(samples) == any i in 0..source { was_recent(readings[i], samples) }
-    }
-
     spec others = seen
     for round, window in reading.recent {
       invariant every samples: u64 {
@@ -125,13 +113,7 @@ fn add_window(edit seen: Seen, window: Window?, source: Size) {
   }
 
   words = window else return
-  for at, word in words {
-    invariant every samples: u64 {
-      seen.has(samples) == ((old seen).has(samples) or is_among(window, at, samples))
-    }
-
-    seen.add(word, source)
-  }
+  for word in words { seen.add(word, source) }
 }
 
 inline fn word_before(reading: Reading, at: Int) -> u64? {

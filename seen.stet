@@ -43,6 +43,7 @@ pub inline fn Seen.add(edit self, word: u64, source: Size) {
     @has(samples) == ((old self).has(samples) or are_alike(word, samples))
   }
 
+  // The word's inverse has the same cell and fingerprint, and setting bits hides no other word.
   prove fingerprint(~word) == fingerprint(word) by bits
   prove changes(~word) == changes(word) by bits
   spec cell = @cells[cell_of(word, @cell_bits)]
