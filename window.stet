@@ -14,6 +14,8 @@ pub const recent_rounds = 4
 pub type Recent = [Window?; recent_rounds]
 
 pub fn remember(recent: Recent, window: Window?) -> Recent {
+  claim result[..] == recent[1..] + [window]
+
   [recent[1], recent[2], recent[3], window]
 }
 
