@@ -7,6 +7,8 @@
 - **Does "repeats" mean one bit or a pattern?** Both fail the repetition test.
 - **Is passing its own window enough?** A fault that begins late in a window can be too short to fail it. So a window stays in quarantine until the next one from its source has passed too, which is one window longer than the spec asks.
 - **What's a fair share?** Readers who are waiting get equal numbers of bytes, however many requests each has made.
+- **May a waiting request keep the reserve from later readers?** It does: the first to wait has every spare byte set aside for it. If the board is dead, smaller reads then fail until it gives up. Letting them go first would let a stream of small reads starve a large one.
+- **Should a panic switch the sources off?** It doesn't. After a panic, only a board that's shared, and provided outside the task that stopped, can still be reached.
 
 ## Rules that must always hold
 1. I never get a bit from a window that failed a test, or that hasn't been tested yet.
@@ -24,6 +26,6 @@
 - While the reserve is full, or no bytes are coming, there's a round every `pause` (10 ms by default). Output that has no room is discarded.
 - A reader's own requests are filled in the order in which they were made.
 - Bytes that were set aside for a waiting request stay with it until it's filled or gives up. Then they go to the other readers, or back to the reserve as far as there's room.
-- A read with a timeout of `0s` doesn't go ahead of readers who are waiting. A read of 0 bytes always succeeds.
+- A read with a timeout of `0s` doesn't go ahead of readers who are waiting, or hold anyone up. A read of 0 bytes always succeeds.
 - Stopping the driver doesn't fail the reads that are waiting, since it can be run again.
 - If a panic stops the driver's task, the status shows no sources, but they stay powered until a driver is next started.
