@@ -276,3 +276,22 @@ test "a read in a canceled task has nothing set aside for it" {
   expect tasks.limit_waits(0s, () => read(1, 10, forever)) fails :canceled
   expect Pool.request.calls.is_empty()
 }
+
+test "a request that waits out an outage leaves the reserve to other readers" {
+  with Pool = Reserve.new(4096) {
+    tasks.cancel_when(
+      () => {
+        _ = tasks.sleep(300ms)
+        expect Pool.status().sources.all(health => health.last_fault == some(:stuck))
+        tasks.cancel_when(
+          () => {
+            expect read(2, 32, 1s).size == 32
+            expect Pool.status().available == 4064
+          },
+          () => expect read(1, 5000, forever) fails :canceled,
+        )
+      },
+      () => with Board = failing_board(1280, :incurable) { run() },
+    )
+  }
+}
