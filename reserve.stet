@@ -23,6 +23,11 @@ pub unique port type Reserve {
     if (old self).is_settled() { @is_settled() }
   }
 
+  // A request that has to wait can't lock the spare bytes up.
+  claim every method except [take_available, hand_out, settle] {
+    @available() >= (old self).available() or shares.fills_a_request(old @shares, @shares)
+  }
+
   // A closed ticket stays closed, and only collecting or withdrawing a request ends it.
   claim every method { shares.keeps_closed(old @shares, @shares) }
   claim every method except [collect, withdraw] { shares.keeps_open(old @shares, @shares) }
@@ -85,6 +90,7 @@ internal fn Reserve.take_available(edit self, count: Size) -> List<u8>? uses tas
 
 internal fn Reserve.request(edit self, reader: Reader, count: Size) -> Ticket uses tasks {
   claim result.reader == reader and result.count == count
+  claim @available() == (old self).available() - if @is_filled(result) { count } else { 0 }
 
   // The ticket is a new one.
   claim not (old @shares).is_open(result) and not (old @shares).is_closed(result)

@@ -105,3 +105,115 @@ test "the reserve gives its memory back, however its requests end" (
 
   expect has_given_memory_back(edit reserve)
 }
+
+// A slow model of the rules in NOTES.md. It deals single bytes round a queue of readers, and looks
+// through every request for one that the spare bytes complete.
+type Wish { reader: Int, count: Int, granted: Int = 0, is_open: Bool = true }
+type Model { capacity: Int, spare: Int = 0, wishes: List<Wish> = [], queue: List<Int> = [] }
+
+fn Model.oldest_waiting(self, reader: Int) -> Int? {
+  @wishes.find_where(wish => wish.reader == reader and wish.is_open and wish.granted < wish.count)
+}
+
+fn Model.read_now(edit self, reader: Int, count: Int) -> Bool {
+  if count > @spare or (count > 0 and @oldest_waiting(reader) is not none) { return false }
+  @spare -= count
+  true
+}
+
+fn Model.request(edit self, reader: Int, count: Int) {
+  granted = if @read_now(reader, count) { count } else { 0 }
+  @wishes.push(Wish { reader, count, granted })
+  if granted == 0 { @queue.push_unique(reader) }
+}
+
+fn Model.withdraw(edit self, at: Int) {
+  @wishes[at].is_open = false
+  @add(replace(edit @wishes[at].granted, 0))
+}
+
+fn Model.add(edit self, count: Int) {
+  @drop_served()
+  for _ in 0..count {
+    if @queue.first() is some(reader) {
+      at = @oldest_waiting(reader) else panic("only readers who want more are queued")
+      @wishes[at].granted += 1
+      @queue.push(@queue.remove(0))
+      @drop_served()
+    } else if @spare < @capacity {
+      @spare += 1
+    }
+  }
+
+  while @first_completable() is some(at) {
+    @spare -= @wishes[at].count - @wishes[at].granted
+    @wishes[at].granted = @wishes[at].count
+  }
+
+  @drop_served()
+}
+
+fn Model.first_completable(self) -> Int? {
+  for at, wish in @wishes {
+    if @oldest_waiting(wish.reader) == at and wish.count - wish.granted <= @spare { return at }
+  }
+
+  none
+}
+
+fn Model.drop_served(edit self) {
+  @queue = @queue.filter(reader => @oldest_waiting(reader) is not none)
+}
+
+type Member = Int where 0 <= it < 4
+
+// Reads that can't wait are small, and requests are often too large for the spare bytes.
+type Small = Int where 0 <= it <= 6
+type Large = Int where 1 <= it <= 50
+
+type Event =
+  | deposit(Amount)
+  | read_now(Member, Small)
+  | request(Member, Large)
+  | collect(u8)
+  | withdraw(u8)
+
+test "the pool agrees with a slow model about who gets the spare bytes and the new ones" (
+  events: List<Event>,
+) with Pool = Reserve.new(30) {
+  var model = Model { capacity: 30 }, tickets = List<Ticket>()
+  Pool.deposit(counting(0, 30), [])
+  model.add(30)
+  for event in events {
+    match event {
+      :deposit(count) => {
+        Pool.deposit(counting(0, count), [])
+        model.add(count)
+      }
+      :read_now(reader, count) => if model.read_now(reader, count) {
+        expect read(reader, count, 0s).size == count
+      } else {
+        expect read(reader, count, 0s) fails :timed_out
+      }
+      :request(reader, count) => {
+        tickets.push(Pool.request(reader, count))
+        model.request(reader, count)
+      }
+      :collect(choice) => if not tickets.is_empty() {
+        at = Int(choice) % tickets.size
+        edit wish = model.wishes[at]
+        expect (Pool.collect(tickets[at]) is not none) == (wish.granted == wish.count)
+        if wish.granted == wish.count { wish = Wish { ..wish, granted: 0, is_open: false } }
+      }
+      :withdraw(choice) => if not tickets.is_empty() {
+        at = Int(choice) % tickets.size
+        Pool.withdraw(tickets[at])
+        model.withdraw(at)
+      }
+    }
+
+    expect Pool.status().available == model.spare
+    expect tickets.map(ticket => Pool.is_filled(ticket))
+      == model.wishes.map(wish => wish.granted == wish.count)
+  }
+}

@@ -87,6 +87,10 @@ pub spec fn keeps_open(before: Shares, after: Shares) -> Bool {
   }
 }
 
+pub spec fn fills_a_request(before: Shares, after: Shares) -> Bool {
+  any ticket: Ticket { after.is_filled(ticket) and not before.is_filled(ticket) }
+}
+
 pub fn Shares.new() -> Shares { Shares {} }
 
 pub fn Shares.has_waiting(self) -> Bool { not @lines.is_empty() }
