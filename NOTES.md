@@ -7,7 +7,6 @@
 - **Does "repeats" mean one bit or a pattern?** Both fail the repetition test.
 - **Is passing its own window enough?** A fault that begins late in a window can be too short to fail it. So a window stays in quarantine until the next one from its source has passed too, which is one window longer than the spec asks.
 - **What's a fair share?** Readers who are waiting get equal numbers of bytes, however many requests each has made.
-- **May a waiting request keep the reserve from later readers?** It does: the first to wait has every spare byte set aside for it. If the board is dead, smaller reads then fail until it gives up. Letting them go first would let a stream of small reads starve a large one.
 - **Should a panic switch the sources off?** It doesn't. After a panic, only a board that's shared, and provided outside the task that stopped, can still be reached.
 
 ## Rules that must always hold
@@ -16,7 +15,8 @@
 3. I get exactly as many real bytes as I asked for, or I wait, or I'm refused. Nothing is padded.
 4. A source that sticks, repeats or follows another is taken out of use, restarted, and tested again before I get its bits.
 5. A source that merely favors 0 or 1 doesn't make my bytes favor either.
-6. While I wait, I get as many of the new bytes as any other reader, however much they ask for.
+6. While I wait, I get as many of the new bytes as any other reader, however much they ask for, so no stream of small reads can starve me.
+7. If the spare bytes can complete my oldest request, I'm not kept waiting or refused.
 
 ## Other rules
 - A source has 16 rounds after it's powered on to give a whole window, or it fails as silent.
@@ -25,7 +25,10 @@
 - A failed source is off for 1 round, and twice as long after each further failure, up to 256 rounds. That goes back to 1 after 256 healthy rounds in a row. The driver never gives up on a source.
 - While the reserve is full, or no bytes are coming, there's a round every `pause` (10 ms by default). Output that has no room is discarded.
 - A reader's own requests are filled in the order in which they were made.
-- Bytes that were set aside for a waiting request stay with it until it's filled or gives up. Then they go to the other readers, or back to the reserve as far as there's room.
-- A read with a timeout of `0s` doesn't go ahead of readers who are waiting, or hold anyone up. A read of 0 bytes always succeeds.
+- The reserve's spare bytes only go to a request that they complete, whether or not a source is healthy. One that has to wait has none of them set aside, and the status goes on showing them as available.
+- A reader with no request waiting gets its bytes at once if that many are spare, even while others wait, and even with a timeout of `0s`. A read of 0 bytes always succeeds.
+- A read with any timeout above zero waits. One with `0s` holds nobody up.
+- New bytes are dealt equally among the waiting readers, and so are those of a request that gives up. They only go to the reserve once nobody waits, as far as there's room. What was dealt to a request stays with it until it's filled or gives up.
+- After those bytes are dealt, or a request gives up, a reader's oldest waiting request is filled if the spare bytes cover what it still lacks. If several could be, the one made first is, and this repeats until none can be.
 - Stopping the driver doesn't fail the reads that are waiting, since it can be run again.
 - If a panic stops the driver's task, the status shows no sources, but they stay powered until a driver is next started.

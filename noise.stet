@@ -33,13 +33,16 @@ ReadError is Shown {
 unique type Waiting { ticket: Ticket } cleanup Pool.withdraw(ticket)
 
 // Returns exactly `count` random bytes, or fails and gives none. If the reserve doesn't have
-// them, it waits for up to `timeout`, which may be `0s` or `forever`. Waiting readers get equal
-// shares of the driver's output, and each one's requests are filled in order.
+// them, or the reader already has a request waiting, it waits for up to `timeout`, which may be
+// `0s` or `forever`. Waiting readers get equal shares of the driver's output, and each one's
+// requests are filled in order.
 pub fn read(reader: Reader, count: Size, timeout: Duration) -> List<u8> fails ReadError
     uses Pool, tasks {
   // The result is what the reserve handed out for a request of this size.
   claim if succeeds {
-    (last Pool.take_available(asked) returned some(bytes) and asked == count and result == bytes)
+    (last Pool.take_available(asker, asked) returned some(bytes)
+        and (asker, asked) == (reader, count)
+        and result == bytes)
       or (last Pool.collect(ticket) returned some(bytes)
         and result == bytes
         and Pool.request(reader, count) returned ticket)
@@ -54,7 +57,7 @@ pub fn read(reader: Reader, count: Size, timeout: Duration) -> List<u8> fails Re
   // A request has bytes set aside for it, so only a read that can wait may make one.
   claim before Pool.request(_, _) { timeout > 0s }
 
-  if Pool.take_available(count) is some(bytes) { return bytes }
+  if Pool.take_available(reader, count) is some(bytes) { return bytes }
   if timeout <= 0s or tasks.is_canceled() { fail why_unfilled() }
 
   waiting = Waiting { ticket: Pool.request(reader, count) }

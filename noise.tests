@@ -170,12 +170,12 @@ test "there's one round in each pause, while the reserve is full or no bytes are
 }
 
 test "a reader is woken when another gives up and leaves it enough" {
-  Pool.deposit([1, 2, 3], [])
   start = Clock.monotonic()
   _ = tasks.all(
     () => expect read(1, 10, 1s) fails :timed_out,
     () => {
       _ = tasks.sleep(500ms)
+      Pool.deposit([1, 2, 3], [])
       expect read(2, 3, 1h) == [1, 2, 3]
     },
   )
@@ -197,12 +197,12 @@ test "a reader with many requests finishes after one who asks for a little less 
 
 test "a reader that's stopped while it waits gives its share back" {
   sim.allow_panics(1)
-  Pool.deposit([1, 2, 3], [])
   tasks.isolated(() => {
     _ = tasks.all(
       () => read(1, 10, forever),
       () => {
         _ = tasks.sleep(1s)
+        Pool.deposit([1, 2, 3], [])
         panic("a bug in the reader's program")
       },
     )

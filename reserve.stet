@@ -34,7 +34,7 @@ pub unique port type Reserve {
 
 internal data Signals { filled: Notify, low: Notify }
 
-// - `available`: the bytes that a request could have without waiting.
+// - `available`: the spare bytes, which a reader with no request waiting can have at once.
 // - `sources`: in the board's order, or empty if the driver isn't running.
 pub data Status { available: Size, sources: List<Health> }
 
@@ -72,19 +72,19 @@ internal fn Reserve.deposit(edit self, bytes: [u8], take health: List<Health>) u
   @bytes.extend(bytes)
   @peak_size = max(@peak_size, @bytes.size)
   @health = health
-  @settle()
+  @settle(bytes.size)
 }
 
 internal fn Reserve.clear_health(edit self) { @health.clear() }
 
-// Takes `count` bytes if that many are spare. None are while anyone waits, so this never goes out
-// of turn.
-internal fn Reserve.take_available(edit self, count: Size) -> List<u8>? uses tasks {
-  claim (result is not none) == (count <= (old self).available())
+// Takes `count` bytes if that many are spare, unless that would pass the reader's own requests.
+internal fn Reserve.take_available(edit self, reader: Reader, count: Size) -> List<u8>? uses tasks {
+  claim (result is not none)
+    == (count == 0 or (count <= (old self).available() and not (old @shares).has_line(reader)))
   claim old @bytes == @bytes + (result else [])
   claim if result is some(bytes) { bytes.size == count }
 
-  if count > @available() { return none }
+  if count > @available() or (count > 0 and @shares.has_line(reader)) { return none }
   @hand_out(count)
 }
 
@@ -96,7 +96,7 @@ internal fn Reserve.request(edit self, reader: Reader, count: Size) -> Ticket us
   claim not (old @shares).is_open(result) and not (old @shares).is_closed(result)
 
   ticket = @shares.request(reader, count)
-  @settle()
+  @settle(0)
   @signals.low.wake_all()
   ticket
 }
@@ -127,8 +127,9 @@ internal fn Reserve.withdraw(edit self, ticket: Ticket) uses tasks {
   claim keeps_others_filled(old self, self, ticket)
   claim @bytes.size == min(old @bytes.size, @shares.promised + @capacity)
 
+  spare = @available()
   @shares.close(ticket)
-  @settle()
+  @settle(@available() - spare)
 }
 
 internal fn Reserve.is_full(self) -> Bool {
@@ -151,12 +152,14 @@ fn Reserve.hand_out(edit self, count: Size) -> List<u8> {
   bytes
 }
 
-// Grants spare bytes to whoever is waiting, and discards what's over the capacity.
-fn Reserve.settle(edit self) {
+// Deals the bytes that have just come, or been given up, to whoever is waiting. Then completes the
+// requests that the spare bytes can, and discards what's over the capacity.
+fn Reserve.settle(edit self, fresh: Size) {
   claim @is_settled() and shares.is_fair(old @shares, @shares)
   claim @bytes.size == min(old @bytes.size, @shares.promised + @capacity)
 
-  if @shares.deal(@available()) { @signals.filled.wake_all() }
+  if @shares.deal(fresh) { @signals.filled.wake_all() }
+  if @shares.top_up(@available()) { @signals.filled.wake_all() }
   surplus = @available() - @capacity
   if surplus > 0 {
     @bytes.truncate(@bytes.size - surplus)

@@ -4,27 +4,27 @@ fn counting(from: Int, count: Size) -> List<u8> { List.filled_by(count, i => u8(
 
 test "an empty reserve gives nothing but an empty read" {
   var reserve = Reserve.new(8)
-  expect reserve.take_available(1) is none
-  expect reserve.take_available(0) == some([])
+  expect reserve.take_available(0, 1) is none
+  expect reserve.take_available(0, 0) == some([])
 }
 
 test "spare bytes are kept up to the capacity, and given whole or not at all" {
   var reserve = Reserve.new(8)
   reserve.deposit(counting(1, 20), [])
   expect reserve.is_full() and reserve.status().available == 8
-  expect reserve.take_available(9) is none
-  expect reserve.take_available(4) == counting(5, 4)
+  expect reserve.take_available(0, 9) is none
+  expect reserve.take_available(0, 4) == counting(5, 4)
   expect not reserve.is_full() and not reserve.is_low()
-  expect reserve.take_available(1) == counting(4, 1)
+  expect reserve.take_available(0, 1) == counting(4, 1)
   expect reserve.is_low()
 }
 
-test "a request may exceed the capacity, and nobody jumps ahead of it" {
+test "a request may exceed the capacity, and nobody takes what was dealt to it" {
   var reserve = Reserve.new(each(0, 4))
   ticket = reserve.request(1, 30)
   reserve.deposit(counting(0, 29), [])
   expect reserve.is_low() and not reserve.is_full()
-  expect reserve.take_available(1) is none and reserve.collect(ticket) is none
+  expect reserve.take_available(0, 1) is none and reserve.collect(ticket) is none
   reserve.deposit([29], [])
   expect reserve.collect(ticket) == counting(0, 30)
   expect reserve.collect(ticket) is none
@@ -32,8 +32,8 @@ test "a request may exceed the capacity, and nobody jumps ahead of it" {
 
 test "a request that gives up leaves its bytes to the others" {
   var reserve = Reserve.new(100)
-  reserve.deposit(counting(0, 10), [])
   large = reserve.request(1, 50)
+  reserve.deposit(counting(0, 10), [])
   small = reserve.request(2, 6)
   expect not reserve.is_filled(small)
   reserve.withdraw(large)
@@ -66,12 +66,13 @@ test "each byte is given out at most once, and none is lost while there's room" 
 ) {
   var reserve = Reserve.new(256), tickets = List<Ticket>(), given = List<u8>(), deposited = 0
   for step in steps {
+    spare = reserve.status().available
     match step {
       :deposit(count) => if deposited + count <= 256 {
         reserve.deposit(counting(deposited, count), [])
         deposited += count
       }
-      :take_now(count) => given.append(reserve.take_available(count) else [])
+      :take_now(count) => given.append(reserve.take_available(0, count) else [])
       :request(reader, count) => tickets.push(reserve.request(Int(reader), count))
       :collect(choice) => if not tickets.is_empty() {
         given.append(reserve.collect(tickets[Int(choice) % tickets.size]) else [])
@@ -81,11 +82,12 @@ test "each byte is given out at most once, and none is lost while there's room" 
       }
     }
 
-    expect not (reserve.shares.has_waiting() and reserve.status().available > 0)
+    // The spare bytes only grow once nobody waits.
+    expect not (reserve.shares.has_waiting() and reserve.status().available > spare)
   }
 
   for ticket in tickets { reserve.withdraw(ticket) }
-  given.append(reserve.take_available(deposited - given.size) else [])
+  given.append(reserve.take_available(0, deposited - given.size) else [])
   expect given.sorted() == counting(0, deposited)
 }
 

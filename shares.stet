@@ -1,7 +1,7 @@
 // Decides whose turn it is. It only counts bytes, which stay in the reserve until a request has
 // been granted all that it asked for, so one that gives up loses nothing for the others.
 
-part line, fairness
+part line, fairness, spare
 
 // These methods run while the pool is locked, where a panic would affect every reader.
 must only panic explicitly
@@ -22,6 +22,9 @@ pub type Shares {
   // The readers who have lines, in the order of their next turns. Unlike a queue, this lets one
   // leave from the middle quickly, as a crowd does when it times out.
   turns: SortedMap<Size, Reader> = SortedMap.new(),
+
+  // The readers whose oldest requests may have changed since the last `top_up`.
+  changed: List<Reader> = [],
 
   filled: Set<Ticket> = Set(),
   next_number: Size = 0,
@@ -95,6 +98,8 @@ pub fn Shares.new() -> Shares { Shares {} }
 
 pub fn Shares.has_waiting(self) -> Bool { not @lines.is_empty() }
 
+pub fn Shares.has_line(self, reader: Reader) -> Bool { @lines.has(reader) }
+
 pub fn Shares.is_filled(self, ticket: Ticket) -> Bool { @filled.has(ticket) }
 
 // Adds a request behind the reader's others.
@@ -112,6 +117,7 @@ pub fn Shares.request(edit self, reader: Reader, count: Size) -> Ticket {
   if not @lines.has(reader) {
     @lines[reader] = Line { turn: ticket.number, requests: Deque() }
     _ = @turns.put(ticket.number, reader)
+    @changed.push(reader)
   }
 
   @lines[reader].requests.push_back(Request { ticket })
@@ -174,6 +180,8 @@ pub fn Shares.close(edit self, ticket: Ticket) {
   if line.requests.is_empty() {
     _ = @turns.remove(line.turn)
     _ = @lines.swap_remove(ticket.reader)
+  } else {
+    @changed.push(ticket.reader)
   }
 }
 
@@ -225,6 +233,7 @@ fn Shares.take_turn(edit self, share: Size) -> Size {
   } else {
     line.turn = turn
     _ = @turns.put(turn, reader)
+    @changed.push(reader)
   }
 
   @promised += granted
