@@ -295,3 +295,102 @@ test "a request that waits out an outage leaves the reserve to other readers" {
     )
   }
 }
+
+fn zeros(count: Size) -> List<u8> { List.filled(count, u8(0)) }
+
+fn full_reserve(capacity: Size) -> Reserve {
+  var reserve = Reserve.new(capacity)
+  reserve.deposit(zeros(capacity), [])
+  reserve
+}
+
+test "small reads can use the whole reserve while a large one waits" {
+  with Pool = full_reserve(4096) {
+    tasks.cancel_when(
+      () => {
+        expect Pool.status().available == 4096
+        for _ in 0..128 { expect read(2, 32, 0s).size == 32 }
+        expect read(2, 32, 0s) fails :timed_out
+      },
+      () => expect read(1, 5000, forever) fails :canceled,
+    )
+  }
+}
+
+test "a reader's small read waits behind its large one, and is filled when that gives up" {
+  with Pool = full_reserve(4096) {
+    start = Clock.monotonic()
+    _ = tasks.all(
+      () => {
+        expect read(1, 32, 0s) fails :timed_out
+        expect read(1, 0, 0s).is_empty()
+        expect read(1, 32, 1s).size == 32
+        expect Clock.monotonic() - start == 500ms
+      },
+      () => expect read(1, 5000, 500ms) fails :timed_out,
+    )
+
+    expect Pool.status().available == 4064
+  }
+}
+
+test "the spare bytes fill a request as soon as they cover what it lacks" {
+  with Pool = full_reserve(4096) {
+    large = Pool.request(1, 5000)
+    expect read(2, 96, 0s).size == 96
+    Pool.deposit(zeros(999), [])
+    expect not Pool.is_filled(large) and Pool.status().available == 4000
+    Pool.deposit(zeros(1), [])
+    expect Pool.is_filled(large) and Pool.status().available == 0
+  }
+}
+
+test "the spare bytes go to a later request if that's the only one they complete" {
+  with Pool = full_reserve(4096) {
+    first = Pool.request(1, 5000)
+    second = Pool.request(2, 4500)
+    Pool.deposit(zeros(1000), [])
+    expect Pool.is_filled(second) and Pool.status().available == 96
+    Pool.deposit(zeros(4403), [])
+    expect not Pool.is_filled(first)
+    Pool.deposit(zeros(1), [])
+    expect Pool.is_filled(first) and Pool.status().available == 0
+  }
+}
+
+test "the spare bytes go to the earlier request if they could complete either" {
+  with Pool = full_reserve(4096) {
+    (early, late) = each((1, 2), (2, 1))
+    first = Pool.request(early, 5000)
+    second = Pool.request(late, 4500)
+    Pool.deposit(zeros(2000), [])
+    expect Pool.is_filled(first) and not Pool.is_filled(second)
+    expect Pool.status().available == 96
+  }
+}
+
+test "a huge read is filled while 50 other readers keep drawing keys" {
+  var keys = List.filled(50, List<u8>())
+  with Pool = Reserve.new(4096) {
+    large = tasks.cancel_when(
+      () => {
+        _ = tasks.sleep(105ms)
+        expect Pool.status().available == 4096
+        tasks.cancel_when_with(
+          edit keys,
+          () => read(1, 1_000_000, forever),
+          (edit all) => tasks.each(
+            edit all,
+            (i, edit drawn) => while tasks.yield_now() {
+              drawn.append(read(i + 2, 32, forever) catch :canceled { [] })
+            },
+          ),
+        )
+      },
+      () => with Board = SimulatedBoard.new(List.filled(8, simulated.Percent(50)), 1) { run() },
+    )
+
+    expect large.size == 1_000_000 and keys.all(drawn => drawn.size > 100 * 32)
+    expect has_no_duplicates(keys + [large])
+  }
+}
