@@ -61,7 +61,7 @@ pub fn read(reader: Reader, count: Size, timeout: Duration) -> List<u8> fails Re
   if timeout <= 0s or tasks.is_canceled() { fail why_unfilled() }
 
   waiting = Waiting { ticket: Pool.request(reader, count) }
-  _ = Pool.get_signals().filled.wait_until(timeout, () => Pool.is_filled(waiting.ticket))
+  _ = Pool.filled_signal(waiting.ticket).wait_until(timeout, () => Pool.is_filled(waiting.ticket))
   Pool.collect(waiting.ticket) else fail why_unfilled()
 }
 
@@ -96,7 +96,7 @@ pub fn run(pause: Duration = 10ms) uses Pool, Board, tasks {
     if bytes.is_empty() {
       _ = tasks.sleep(pause)
     } else if Pool.is_full() {
-      _ = Pool.get_signals().low.wait_until(pause, () => Pool.is_low())
+      _ = Pool.low_signal().wait_until(pause, () => Pool.is_low())
     }
   }
 

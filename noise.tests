@@ -394,3 +394,30 @@ test "a huge read is filled while 50 other readers keep drawing keys" {
     expect has_no_duplicates(keys + [large])
   }
 }
+
+// Each reader has a small request behind a large one. The small ones are filled one at a time, by
+// the spare bytes as each large one gives up, or by new bytes after that.
+test "a crowd isn't all woken for each request that's filled" {
+  readers = 200
+  spare = each(0, readers / 2, readers)
+  with Pool = full_reserve(spare) {
+    tasks.cancel_when(
+      () => tasks.each_index(2 * readers, task => {
+        if task < readers {
+          expect read(task, 5000, 1s + 1ms * task) fails :timed_out
+        } else {
+          _ = tasks.sleep(500ms)
+          expect read(task - readers, 1, forever).size == 1
+        }
+      }),
+      () => {
+        _ = tasks.sleep(2s)
+        while tasks.sleep(1ms) is :woke { Pool.deposit([0], []) }
+      },
+    )
+
+    // A request is looked at as it starts to wait, and as it ends.
+    expect Pool.is_filled.calls.size <= 2 * Pool.request.calls.size
+    expect Pool.signals.is_empty()
+  }
+}

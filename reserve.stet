@@ -11,7 +11,10 @@ pub unique port type Reserve {
   capacity: Size,
   shares: Shares = Shares.new(),
   health: List<Health> = [],
-  signals: Signals,
+  low: Notify,  // Wakes the driver.
+
+  // Each read has its own signal, so that filling one doesn't wake a whole crowd.
+  signals: Map<Ticket, Notify> = Map(),
 }
   // Nothing else adds, changes or reorders a byte.
   claim every method except [deposit] { is_start_of(@bytes, old @bytes) }
@@ -31,8 +34,6 @@ pub unique port type Reserve {
   // A closed ticket stays closed, and only collecting or withdrawing a request ends it.
   claim every method { shares.keeps_closed(old @shares, @shares) }
   claim every method except [collect, withdraw] { shares.keeps_open(old @shares, @shares) }
-
-internal data Signals { filled: Notify, low: Notify }
 
 // - `available`: the spare bytes, which a reader with no request waiting can have at once.
 // - `sources`: in the board's order, or empty if the driver isn't running.
@@ -58,7 +59,7 @@ spec fn keeps_others_filled(before: Reserve, after: Reserve, ticket: Ticket) -> 
 pub fn Reserve.new(capacity: Size) -> Reserve uses tasks {
   claim result.bytes.is_empty() and result.is_settled()
 
-  Reserve { capacity, signals: Signals { filled: Notify.new(), low: Notify.new() } }
+  Reserve { capacity, low: Notify.new() }
 }
 
 pub fn Reserve.status(self) -> Status { Status { available: @available(), sources: @health } }
@@ -97,7 +98,7 @@ internal fn Reserve.request(edit self, reader: Reader, count: Size) -> Ticket us
 
   ticket = @shares.request(reader, count)
   @settle(0)
-  @signals.low.wake_all()
+  @low.wake_all()
   ticket
 }
 
@@ -127,6 +128,7 @@ internal fn Reserve.withdraw(edit self, ticket: Ticket) uses tasks {
   claim keeps_others_filled(old self, self, ticket)
   claim @bytes.size == min(old @bytes.size, @shares.promised + @capacity)
 
+  _ = @signals.swap_remove(ticket)
   spare = @available()
   @shares.close(ticket)
   @settle(@available() - spare)
@@ -139,7 +141,12 @@ internal fn Reserve.is_full(self) -> Bool {
 // The driver is only woken below half, so that each small read doesn't cost a whole round.
 internal fn Reserve.is_low(self) -> Bool { @shares.has_waiting() or 2 * @available() < @capacity }
 
-internal fn Reserve.get_signals(self) -> Signals { @signals }
+internal fn Reserve.low_signal(self) -> Notify { @low }
+
+// The signal is woken when the request is filled, and kept until it's withdrawn.
+internal fn Reserve.filled_signal(edit self, ticket: Ticket) -> Notify uses tasks {
+  @signals.get_or_insert(ticket, Notify.new())
+}
 
 fn Reserve.available(self) -> Size { @bytes.size - @shares.promised }
 
@@ -148,7 +155,7 @@ fn Reserve.hand_out(edit self, count: Size) -> List<u8> {
 
   bytes = @bytes.split_off(@bytes.size - count)
   @release_memory()
-  if @is_low() { @signals.low.wake_all() }
+  if @is_low() { @low.wake_all() }
   bytes
 }
 
@@ -158,8 +165,12 @@ fn Reserve.settle(edit self, fresh: Size) {
   claim @is_settled() and shares.is_fair(old @shares, @shares)
   claim @bytes.size == min(old @bytes.size, @shares.promised + @capacity)
 
-  if @shares.deal(fresh) { @signals.filled.wake_all() }
-  if @shares.top_up(@available()) { @signals.filled.wake_all() }
+  var filled = @shares.deal(fresh)
+  filled.append(@shares.top_up(@available()))
+  for ticket in filled {
+    if @signals.get(ticket) is some(signal) { signal.wake_all() }
+  }
+
   surplus = @available() - @capacity
   if surplus > 0 {
     @bytes.truncate(@bytes.size - surplus)

@@ -125,8 +125,8 @@ pub fn Shares.request(edit self, reader: Reader, count: Size) -> Ticket {
 }
 
 // Grants up to `available` bytes as if it went round the waiting readers with one byte at a time.
-// Returns whether that filled a request.
-pub fn Shares.deal(edit self, available: Size) -> Bool {
+// Returns the requests that it filled.
+pub fn Shares.deal(edit self, available: Size) -> List<Ticket> {
   proved require @promised + available <= max_size
 
   // It grants no more than there is, and only leaves some if nobody wants more.
@@ -149,7 +149,7 @@ pub fn Shares.deal(edit self, available: Size) -> Bool {
     proof fairness_adds_up(old self, before, self)
   }
 
-  @filled.size > filled_before
+  @filled_since(filled_before)
 }
 
 // Ends a request, filled or not, and releases what it was promised. Does nothing the second time.
@@ -238,6 +238,13 @@ fn Shares.take_turn(edit self, share: Size) -> Size {
 
   @promised += granted
   granted
+}
+
+// The requests that have been filled since there were `count`, so long as none has been closed.
+fn Shares.filled_since(self, count: Size) -> List<Ticket> {
+  var tickets = List<Ticket>()
+  for at in count..@filled.size { tickets.push(@filled.key_at(at)) }
+  tickets
 }
 
 // Tickets and turns are numbered from one counter.

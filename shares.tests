@@ -10,8 +10,8 @@ test "a small request isn't held up by a large one that came first" {
   var shares = Shares.new()
   large = shares.request(1, 1_000_000)
   small = shares.request(2, 16)
-  expect not shares.deal(30)
-  expect shares.deal(70)
+  expect shares.deal(30).is_empty()
+  expect shares.deal(70) == [small]
   expect shares.is_filled(small) and shares.granted(large) == 84
 }
 
@@ -65,10 +65,10 @@ test "shares agree with dealing one byte at a time" (steps: List<Step>) {
         model.queue.push_unique(reader)
       }
       :deal(count) => {
-        filled_before = model.wishes.count(wish => wish.granted == wish.count)
+        unfilled = tickets.filter(ticket => not shares.is_filled(ticket))
         for _ in 0..count { model.deal_one() }
-        filled = model.wishes.count(wish => wish.granted == wish.count)
-        expect shares.deal(count) == (filled > filled_before)
+        filled = shares.deal(count).sorted_by(ticket => ticket.number)
+        expect filled == unfilled.filter(ticket => shares.is_filled(ticket))
       }
       :close(choice) => if not tickets.is_empty() {
         at = Int(choice) % tickets.size

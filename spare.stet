@@ -6,13 +6,14 @@ part of shares
 type Candidates = SortedMap<(Int, Reader), ()>
 
 // Fills each reader's oldest request that `spare` bytes can complete, in the order in which they
-// were made, until none is left. Returns whether it filled any.
+// were made, until none is left. Returns those that it filled.
 //
 // It only tries the readers in `changed`, or each of a crowd that gives up would cost a look at all
 // the rest. That's enough because the spare bytes never grow while anyone waits.
-pub fn Shares.top_up(edit self, spare: Size) -> Bool {
+pub fn Shares.top_up(edit self, spare: Size) -> List<Ticket> {
   proved require @promised + spare <= max_size
 
+  filled_before = @filled.size
   var left = spare, candidates: Candidates = SortedMap.new()
   for reader in @changed { @nominate(reader, left, edit candidates) }
   while candidates.pop_first() is some(entry) {
@@ -24,7 +25,7 @@ pub fn Shares.top_up(edit self, spare: Size) -> Bool {
   }
 
   @changed = []
-  left < spare
+  @filled_since(filled_before)
 }
 
 // The number of the reader's oldest waiting request, if `spare` bytes cover what it lacks.

@@ -7,6 +7,8 @@ import noise/board { Board }
 import noise/driver { Driver }
 import noise/simulated { Percent, SimulatedBoard }
 
+const capacity = 65_536
+
 fn fair_board(sources: Size) -> SimulatedBoard {
   SimulatedBoard.new(List.filled(sources, Percent(50)), seed: 1)
 }
@@ -55,9 +57,28 @@ fn time_readers() {
   })
 }
 
+fn wait_for_reserve() {
+  while Pool.status().available < capacity and tasks.sleep(5ms) is :woke {}
+}
+
+// No bytes are coming, and the spare ones only cover the small requests.
+fn time_outage() {
+  time("20,000 who give up after 1 s of an outage", () => {
+    tasks.map_index(20_000, i => draw(i, 1 << 40, 1s)).sum()
+  })
+
+  time("the same, each with 1 byte queued behind", () => {
+    tasks
+      .map_index(40_000, i => if i < 20_000 { draw(i, 1 << 40, 1s) } else { draw(i - 20_000, 1) })
+      .sum()
+  })
+}
+
 fn main() {
   for sources in [1, 4, 8, 64] { time_driver(sources) }
-  with Pool = Reserve.new(65_536) {
+  with Pool = Reserve.new(capacity) {
     tasks.cancel_when(time_readers, () => with Board = fair_board(4) { noise.run() })
+    tasks.cancel_when(wait_for_reserve, () => with Board = fair_board(4) { noise.run() })
+    time_outage()
   }
 }
