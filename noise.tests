@@ -421,3 +421,17 @@ test "a crowd isn't all woken for each request that's filled" {
     expect Pool.signals.is_empty()
   }
 }
+
+// Reader 1's requests time out together, and the second can be filled once the first has gone.
+test "a read that's refused on one core has had no spare bytes, whatever happens on another" {
+  Pool.deposit(zeros(10), [])
+  simulate(only: [], () => {
+    _ = Pool.request(2, 1000)
+    replies = cores.map([20, 8], count => {
+      if count == 8 { _ = tasks.sleep(1s) }
+      read(1, count, if count == 8 { 1s } else { 2s }) catch :timed_out { [] }
+    })
+
+    expect Pool.status().available == 10 - replies[1].size
+  })
+}
