@@ -435,3 +435,20 @@ test "a read that's refused on one core has had no spare bytes, whatever happens
     expect Pool.status().available == 10 - replies[1].size
   })
 }
+
+type Count = Int where 1 <= it <= 16
+
+// Reader 0 waits for more than there is, so it would keep any bytes that were dealt.
+test "in an outage, the spare bytes only go to reads that return them" (
+  reads: [(Bool, Count, Bool); 3],
+) {
+  Pool.deposit(zeros(10), [])
+  simulate(only: [], () => {
+    _ = Pool.request(0, 1000)
+    replies = cores.map(reads, ((is_second, count, waits)) => {
+      read(1 + Int(is_second), count, if waits { 1s } else { 0s }) catch :timed_out { [] }
+    })
+
+    expect Pool.status().available + replies.sum(bytes => bytes.size) == 10
+  })
+}
