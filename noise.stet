@@ -62,7 +62,14 @@ pub fn read(reader: Reader, count: Size, timeout: Duration) -> List<u8> fails Re
 
   waiting = Waiting { ticket: Pool.request(reader, count) }
   _ = Pool.filled_signal(waiting.ticket).wait_until(timeout, () => Pool.is_filled(waiting.ticket))
-  Pool.collect(waiting.ticket) else fail why_unfilled()
+
+  // Giving up is one step, or another core could spend the spare bytes on a read that's refused.
+  atomic Pool {
+    if Pool.collect(waiting.ticket) is some(bytes) { return bytes }
+    Pool.withdraw(waiting.ticket)
+  }
+
+  fail why_unfilled()
 }
 
 fn why_unfilled() -> ReadError {
