@@ -54,11 +54,15 @@ pub fn read(reader: Reader, count: Size, timeout: Duration) -> List<u8> fails Re
     not Pool.take_available returned some(_) and not Pool.collect returned some(_)
   }
 
-  // A request has bytes set aside for it, so only a read that can wait may make one.
+  // A request is dealt bytes, so only a read that can wait may make one.
   claim before Pool.request(_, _) { timeout > 0s }
 
+  // One that can wait doesn't time out without making a request.
+  claim if fails :timed_out and timeout > 0s { Pool.request called }
+
   if Pool.take_available(reader, count) is some(bytes) { return bytes }
-  if timeout <= 0s or tasks.is_canceled() { fail why_unfilled() }
+  if tasks.is_canceled() { fail :canceled }
+  if timeout <= 0s { fail :timed_out }
 
   waiting = Waiting { ticket: Pool.request(reader, count) }
   _ = Pool.filled_signal(waiting.ticket).wait_until(timeout, () => Pool.is_filled(waiting.ticket))
@@ -69,11 +73,7 @@ pub fn read(reader: Reader, count: Size, timeout: Duration) -> List<u8> fails Re
     Pool.withdraw(waiting.ticket)
   }
 
-  fail why_unfilled()
-}
-
-fn why_unfilled() -> ReadError {
-  if tasks.is_canceled() { :canceled } else { :timed_out }
+  fail if tasks.is_canceled() { :canceled } else { :timed_out }
 }
 
 // However a run ends, even if its task is stopped, the pool no longer shows its sources.

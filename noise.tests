@@ -132,6 +132,10 @@ test "a request wakes the driver, which doesn't pause until it's filled" {
   while_driver_pauses(() => expect read(1, 5000, 1s).size == 5000)
 }
 
+test "a read waits however short its timeout is, so long as it's above zero" {
+  while_driver_pauses(() => expect read(1, 5000, each(500us, 1us)).size == 5000)
+}
+
 test "the driver is woken when the reserve falls below half, and not before" {
   while_driver_pauses(() => {
     _ = read(1, 128, 0s)
