@@ -48,6 +48,19 @@ test "each defect is found in its first round, and a restart brings the source b
   }
 }
 
+test "a copy's fault names the source that first gave the samples" {
+  var board = SimulatedBoard.new([50, 50, 50], seed: 1)
+  board.add_defect(Defect { source: 1, symptom: :following(0, 64), start: 660 })
+  board.add_defect(Defect { source: 2, symptom: :following(0, 128), start: 670 })
+  with Board = take board {
+    var driver = Driver.new()
+    _ = driver.run(11)
+    expect driver.health().map(health => health.failures) == [1, 1, 1]
+    expect driver.health().map(health => health.last_fault)
+      == [some(:correlated(1)), some(:correlated(0)), some(:correlated(0))]
+  }
+}
+
 test "a board whose sources are all bad gives nothing, and keeps being retried" {
   defects = [
     Defect { source: 0, symptom: :repeating(5000) },
