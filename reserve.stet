@@ -28,7 +28,14 @@ pub unique port type Reserve {
 
   // A request that has to wait can't lock the spare bytes up.
   claim every method except [take_available, hand_out, settle] {
-    @available() >= (old self).available() or shares.fills_a_request(old @shares, @shares)
+    if (old self).is_settled() {
+      @available() >= (old self).available() or shares.fills_a_request(old @shares, @shares)
+    }
+  }
+
+  // Bytes only become spare once nobody waits.
+  claim every method {
+    if @shares.has_waiting() { @available() <= (old self).available() }
   }
 
   // A closed ticket stays closed, and only collecting or withdrawing a request ends it.
@@ -43,9 +50,21 @@ spec fn is_start_of(part: [u8], whole: [u8]) -> Bool {
   part.size <= whole.size and part == whole[..part.size]
 }
 
-// No byte is spare while anyone waits, and the spare ones are within the capacity.
+// The spare bytes can't complete any reader's oldest request, and are within the capacity.
 spec fn Reserve.is_settled(self) -> Bool {
-  @bytes.size - @shares.promised <= if @shares.has_waiting() { 0 } else { @capacity }
+  spare = @bytes.size - @shares.promised
+  spare <= @capacity and @shares.can_complete_none(spare)
+}
+
+// The `fresh` bytes were dealt fairly, all of them unless nobody wanted more. Any others only went
+// to requests that they completed.
+spec fn is_shared_out(before: Shares, after: Shares, fresh: Int) -> Bool {
+  any dealt: Shares {
+    shares.is_fair(before, dealt)
+      and (if dealt.has_waiting() { dealt.promised == before.promised + fresh })
+      and shares.only_completes(dealt, after)
+      and shares.keeps_open(dealt, after)
+  }
 }
 
 spec fn keeps_others_filled(before: Reserve, after: Reserve, ticket: Ticket) -> Bool {
@@ -68,7 +87,7 @@ pub fn Reserve.status(self) -> Status { Status { available: @available(), source
 internal fn Reserve.deposit(edit self, bytes: [u8], take health: List<Health>) uses tasks {
   claim is_start_of(@bytes, old @bytes + bytes)
   claim @bytes.size == min(old @bytes.size + bytes.size, @shares.promised + @capacity)
-  claim shares.is_fair(old @shares, @shares)
+  claim is_shared_out(old @shares, @shares, bytes.size)
 
   @bytes.extend(bytes)
   @peak_size = max(@peak_size, @bytes.size)
@@ -91,13 +110,23 @@ internal fn Reserve.take_available(edit self, reader: Reader, count: Size) -> Li
 
 internal fn Reserve.request(edit self, reader: Reader, count: Size) -> Ticket uses tasks {
   claim result.reader == reader and result.count == count
-  claim @available() == (old self).available() - if @is_filled(result) { count } else { 0 }
+  claim if (old self).is_settled() {
+    @is_filled(result) == (count <= (old self).available() and not (old @shares).has_line(reader))
+      and @available() == (old self).available() - if @is_filled(result) { count } else { 0 }
+  }
 
   // The ticket is a new one.
   claim not (old @shares).is_open(result) and not (old @shares).is_closed(result)
 
   ticket = @shares.request(reader, count)
-  @settle(0)
+
+  // The spare bytes may be enough by now, if another core has acted since the read tried them.
+  spec asked = @shares
+  _ = @shares.top_up(@available())
+  proof if (old self).is_settled() {
+    shares.serves_newcomer(old @shares, asked, @shares, ticket, (old self).available())
+  }
+
   @low.wake_all()
   ticket
 }
@@ -162,10 +191,17 @@ fn Reserve.hand_out(edit self, count: Size) -> List<u8> {
 // Deals the bytes that have just come, or been given up, to whoever is waiting. Then completes the
 // requests that the spare bytes can, and discards what's over the capacity.
 fn Reserve.settle(edit self, fresh: Size) {
-  claim @is_settled() and shares.is_fair(old @shares, @shares)
+  proved require fresh <= @bytes.size - @shares.promised
+
+  spec spare = old @bytes.size - old @shares.promised - fresh
+  claim if (old @shares).has_noted(spare) { @is_settled() }
+  claim is_shared_out(old @shares, @shares, fresh)
+  claim if @shares.has_waiting() { @available() <= spare }
+  claim @available() >= min(spare, @capacity) or shares.fills_a_request(old @shares, @shares)
   claim @bytes.size == min(old @bytes.size, @shares.promised + @capacity)
 
   var filled = @shares.deal(fresh)
+  spec dealt = @shares
   filled.append(@shares.top_up(@available()))
   for ticket in filled {
     if @signals.get(ticket) is some(signal) { signal.wake_all() }

@@ -63,6 +63,9 @@ pub type Shares {
   claim every method { keeps_closed(old self, self) }
   claim every method except [close] { keeps_open(old self, self) }
 
+  // `top_up` is told of every reader whose oldest request changes.
+  claim every method except [top_up, fill_oldest] { notes_changes(old self, self) }
+
 spec fn Shares.is_waiting(self, ticket: Ticket) -> Bool {
   @lines.get(ticket.reader) is some(line) and line.has(ticket)
 }
@@ -94,6 +97,20 @@ pub spec fn fills_a_request(before: Shares, after: Shares) -> Bool {
   any ticket: Ticket { after.is_filled(ticket) and not before.is_filled(ticket) }
 }
 
+// The ticket's request is behind its reader's others, and has been granted nothing.
+spec fn joins_line(before: Shares, after: Shares, ticket: Ticket) -> Bool {
+  after.is_waiting(ticket) and every reader: Reader {
+    is_own = reader == ticket.reader
+    after.wanted(reader) == before.wanted(reader) + (if is_own { ticket.count } else { 0 })
+      and after.oldest(reader)
+        == if is_own and not before.lines.has(reader) {
+          Request { ticket }
+        } else {
+          before.oldest(reader)
+        }
+  }
+}
+
 pub fn Shares.new() -> Shares { Shares {} }
 
 pub fn Shares.has_waiting(self) -> Bool { not @lines.is_empty() }
@@ -107,10 +124,7 @@ pub fn Shares.request(edit self, reader: Reader, count: Size) -> Ticket {
   require count > 0
   claim result.reader == reader and result.count == count and @promised == old @promised
   claim result.number == @next_number and keeps_places(old self, self)
-  claim every other: Reader {
-    @wanted(other) == (old self).wanted(other) + if other == reader { count } else { 0 }
-  }
-
+  claim joins_line(old self, self, result)
   claim @is_open(result) and not (old self).is_open(result) and not (old self).is_closed(result)
 
   ticket = Ticket { reader, number: @new_number(), count }
