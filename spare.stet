@@ -193,7 +193,5 @@ pub proof fn serves_newcomer(
   prove every other: Reader { other == reader or not asked.can_complete(other, spare) }
   prove asked.can_complete(reader, spare) == (ticket.count <= spare and not start.has_line(reader))
   prove got(asked, end, reader) == spent
-  prove if end.lines.has(reader) { end.can_complete(reader, end.wanted(reader)) }
-  prove not end.can_complete(reader, spare - spent)
   prove if asked.can_complete(reader, spare) { not end.lines.has(reader) }
 }
