@@ -5,65 +5,6 @@ part of shares
 // Readers by the number of their oldest request.
 type Candidates = SortedMap<(Int, Reader), ()>
 
-spec fn Shares.oldest(self, reader: Reader) -> Request? {
-  @lines.get(reader)?.requests.items().first()
-}
-
-spec fn Shares.can_complete(self, reader: Reader, spare: Int) -> Bool {
-  @oldest(reader) is some(oldest) and oldest.ticket.count - oldest.granted <= spare
-}
-
-pub spec fn Shares.can_complete_none(self, spare: Int) -> Bool {
-  every reader: Reader { not @can_complete(reader, spare) }
-}
-
-// No request that `spare` bytes can complete was made before this reader's.
-spec fn Shares.is_first_completable(self, reader: Reader, spare: Int) -> Bool {
-  @can_complete(reader, spare) and every other: Reader {
-    if @can_complete(other, spare) { @oldest_number(reader) <= @oldest_number(other) }
-  }
-}
-
-spec fn Shares.oldest_number(self, reader: Reader) -> Int { @oldest(reader)?.ticket.number else 0 }
-
-// Whoever `spare` bytes could serve is in `changed`.
-pub spec fn Shares.has_noted(self, spare: Int) -> Bool {
-  every reader: Reader {
-    if @can_complete(reader, spare) { @changed.has(reader) }
-  }
-}
-
-spec fn notes_changes(before: Shares, after: Shares) -> Bool {
-  every reader: Reader {
-    if after.lines.has(reader) and not after.changed.has(reader) {
-      not before.changed.has(reader) and after.oldest(reader) == before.oldest(reader)
-    }
-  }
-}
-
-// A request that's still waiting has just what it had, and its reader has kept its turn.
-pub spec fn only_completes(before: Shares, after: Shares) -> Bool {
-  every reader, line in after.lines {
-    before.lines.get(reader) is some(earlier)
-      and line.turn == earlier.turn
-      and every request in line.requests.items() { earlier.requests.items().has(request) }
-  }
-}
-
-// A reader gets nothing unless `spare` bytes could complete its oldest request. If no other's could
-// be, it gets all the bytes that are spent.
-spec fn only_serves_completable(before: Shares, after: Shares, spare: Int) -> Bool {
-  (every reader: Reader {
-    before.can_complete(reader, spare)
-      or identical(after.lines.get(reader), before.lines.get(reader))
-  })
-    and every reader: Reader {
-      if every other: Reader { other == reader or not before.can_complete(other, spare) } {
-        got(before, after, reader) == after.promised - before.promised
-      }
-    }
-}
-
 // Fills each reader's oldest request that `spare` bytes can complete, in the order in which they
 // were made, until none is left. Returns those that it filled.
 //
@@ -158,6 +99,65 @@ fn Shares.fill_oldest(edit self, reader: Reader) -> Size {
   @filled.add(oldest.ticket)
   @promised += lacking
   lacking
+}
+
+spec fn Shares.oldest(self, reader: Reader) -> Request? {
+  @lines.get(reader)?.requests.items().first()
+}
+
+spec fn Shares.can_complete(self, reader: Reader, spare: Int) -> Bool {
+  @oldest(reader) is some(oldest) and oldest.ticket.count - oldest.granted <= spare
+}
+
+pub spec fn Shares.can_complete_none(self, spare: Int) -> Bool {
+  every reader: Reader { not @can_complete(reader, spare) }
+}
+
+// No request that `spare` bytes can complete was made before this reader's.
+spec fn Shares.is_first_completable(self, reader: Reader, spare: Int) -> Bool {
+  @can_complete(reader, spare) and every other: Reader {
+    if @can_complete(other, spare) { @oldest_number(reader) <= @oldest_number(other) }
+  }
+}
+
+spec fn Shares.oldest_number(self, reader: Reader) -> Int { @oldest(reader)?.ticket.number else 0 }
+
+// Whoever `spare` bytes could serve is in `changed`.
+pub spec fn Shares.has_noted(self, spare: Int) -> Bool {
+  every reader: Reader {
+    if @can_complete(reader, spare) { @changed.has(reader) }
+  }
+}
+
+spec fn notes_changes(before: Shares, after: Shares) -> Bool {
+  every reader: Reader {
+    if after.lines.has(reader) and not after.changed.has(reader) {
+      not before.changed.has(reader) and after.oldest(reader) == before.oldest(reader)
+    }
+  }
+}
+
+// A request that's still waiting has just what it had, and its reader has kept its turn.
+pub spec fn only_completes(before: Shares, after: Shares) -> Bool {
+  every reader, line in after.lines {
+    before.lines.get(reader) is some(earlier)
+      and line.turn == earlier.turn
+      and every request in line.requests.items() { earlier.requests.items().has(request) }
+  }
+}
+
+// A reader gets nothing unless `spare` bytes could complete its oldest request. If no other's could
+// be, it gets all the bytes that are spent.
+spec fn only_serves_completable(before: Shares, after: Shares, spare: Int) -> Bool {
+  (every reader: Reader {
+    before.can_complete(reader, spare)
+      or identical(after.lines.get(reader), before.lines.get(reader))
+  })
+    and every reader: Reader {
+      if every other: Reader { other == reader or not before.can_complete(other, spare) } {
+        got(before, after, reader) == after.promised - before.promised
+      }
+    }
 }
 
 // The rest is for the proof.
