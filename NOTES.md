@@ -1,29 +1,29 @@
 # Notes
 
 ## Open questions about the spec
-- **Which sources are neighbors?** The spec gives no layout, so every source is compared with every other.
-- **Which of two correlated sources is at fault?** Their bits can't always tell us, so both fail, even if one is plainly later.
-- **How far back, and how loosely, can a source repeat or follow?** Exact copies are sought 16,320 samples back, which is as far as the simulated board can copy. Noisy ones are only sought 16 samples back in another source and 32 in the same one. Counting bits at every lag would find the rest, for up to 1,000 times the correlation tests' work.
-- **Does "repeats" mean one bit or a pattern?** Both fail the repetition test.
-- **Is passing its own window enough?** A fault that begins late in a window can be too short to fail it. So a window stays in quarantine until the next one from its source has passed too, which is one window longer than the spec asks.
-- **What's a fair share?** Readers who are waiting get equal numbers of bytes, however many requests each has made.
-- **Should a panic switch the sources off?** It doesn't. After a panic, only a board that's shared, and provided outside the task that stopped, can still be reached.
+- **Should a copy's fault name the first source even if it matches another copy sooner?** It names the first source that gave the word which it matches first, and that can be a copy's. If sources 1 and 2 follow source 0 by 74 and 138 samples, from captures 660 and 670, source 2 names source 1. All three still fail. Doing better means searching on after the first match, and the search is to go no further than it does.
+- **Should spare bytes go back to the reserve if a filled request is never collected?** That only happens if a panic stops the reader's task between the two. The request then counts as giving up, so all its bytes are dealt to those who wait.
 
 ## Rules that must always hold
 1. I never get a bit from a window that failed a test, or that hasn't been tested yet.
 2. No byte that I get goes to anyone else, or to me again.
 3. I get exactly as many real bytes as I asked for, or I wait, or I'm refused. Nothing is padded.
-4. A source that sticks, repeats or follows another is taken out of use, restarted, and tested again before I get its bits.
+4. A source that sticks, repeats or follows another is taken out of use, restarted, and tested again before I get its bits. That holds within the limits of the search for copies, which README.md gives under "How it works".
 5. A source that merely favors 0 or 1 doesn't make my bytes favor either.
 6. While I wait, I get as many of the new bytes as any other reader, however much they ask for, so no stream of small reads can starve me.
 7. If the spare bytes can complete my oldest request, I'm not kept waiting or refused.
 
 ## Other rules
+- Every source is compared with every other, and both sources of a correlated pair fail, even if one is plainly later.
+- A repeat is one bit or a pattern. The search for copies, exact or noisy, goes no further than README.md says.
+- A copy's fault names the source that first gave the samples that it matched.
+- A window stays in quarantine until the next one from its source has passed too.
 - A source has 16 rounds after it's powered on to give a whole window, or it fails as silent.
 - Four windows in a row have to pass before a source is healthy, and the first three are discarded.
 - A failure also discards the source's window that was still in quarantine. Bytes that are already in the reserve stay there.
 - A failed source is off for 1 round, and twice as long after each further failure, up to 256 rounds. That goes back to 1 after 256 healthy rounds in a row. The driver never gives up on a source.
 - While the reserve is full, or no bytes are coming, there's a round every `pause` (10 ms by default). Output that has no room is discarded.
+- A fair share is equal bytes for each waiting reader, however many requests each has made.
 - A reader's own requests are filled in the order in which they were made.
 - The reserve's spare bytes only go to a request that they complete, whether or not a source is healthy. One that has to wait has none of them set aside, and the status goes on showing them as available.
 - A reader with no request waiting gets its bytes at once if that many are spare, even while others wait, and even with a timeout of `0s`. A read of 0 bytes always succeeds.
