@@ -219,3 +219,16 @@ test "the pool agrees with a slow model about who gets the spare bytes and the n
       == model.wishes.map(wish => wish.granted == wish.count)
   }
 }
+
+// This is only quick because no step looks at the whole crowd.
+test "a crowd of 20,000 gives up one by one, and the spare bytes fill what each had behind" {
+  var reserve = Reserve.new(15_000)
+  reserve.deposit(List.filled(15_000, u8(0)), [])
+  large = List.filled_by(20_000, reader => reserve.request(reader, 1_000_000))
+  small = List.filled_by(20_000, reader => reserve.request(reader, 1))
+  for reader, ticket in large {
+    expect reserve.status().available == max(15_000 - reader, 0)
+    reserve.withdraw(ticket)
+    expect reserve.is_filled(small[reader]) == (reader < 15_000)
+  }
+}
