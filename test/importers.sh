@@ -1,0 +1,114 @@
+#!/bin/sh
+# Builds and runs programs outside the package, which add it as README.md says. The demo and the
+# other tests are inside it, where nothing needs a grant or trust.
+set -eu
+
+package=$PWD
+program=$(mktemp -d)
+trap 'rm -rf "$program"' EXIT
+cd "$program"
+
+stet new . tool empty > /dev/null
+stet add "$package" local/noise
+echo '  may use tasks' >> package.stet
+
+# Builds the program that's on standard input, and expects it to print these lines and end.
+expect_lines() {
+  cat > src/main.stet
+  stet build
+  timeout 60 tmp/main > printed
+  printf '%s\n' "$@" | diff - printed
+}
+
+# README.md's example.
+sed -n '/^```stet$/,/^```$/ { /^```/!p; }' "$package/README.md" | expect_lines 'got 32 bytes'
+
+# A driver that's polled, with no pool.
+expect_lines '7 polls: 0 bytes, [healthy, healthy]' 'the eighth: 846 bytes' <<'END'
+import local/noise/board { Board }
+import local/noise/driver { Driver }
+import local/noise/simulated { SimulatedBoard }
+
+fn main() {
+  with Board = SimulatedBoard.new([50, 50], seed: 1) {
+    var driver = Driver.new(), bytes = 0
+    for _ in 0..7 { bytes += driver.poll().size }
+    Console.print("7 polls: {bytes} bytes, {driver.health().map(health => health.state)}")
+    Console.print("the eighth: {driver.poll().size} bytes")
+    driver.stop()
+  }
+}
+END
+
+# Two readers in an outage.
+expect_lines '4096 available' 'reader 2: 32 bytes' 'reader 1: timed_out' '4064 available' <<'END'
+import local/noise { Pool, Reserve }
+import local/noise/board { Board }
+import local/noise/simulated { Defect, SimulatedBoard }
+import tasks
+
+fn draw(reader: noise.Reader, count: Size, timeout: Duration) {
+  outcome = "{noise.read(reader, count, timeout).size} bytes" catch e { e.name }
+  Console.print("reader {reader}: {outcome}")
+}
+
+fn read_in_outage() {
+  while Pool.status().sources.count(health => health.failures > 0) < 2 { _ = tasks.sleep(5ms) }
+  Console.print("{Pool.status().available} available")
+  _ = tasks.all(
+    () => draw(1, 5000, 500ms),
+    () => {
+      _ = tasks.sleep(1ms)
+      draw(2, 32, 0s)
+    },
+  )
+
+  Console.print("{Pool.status().available} available")
+}
+
+fn main() {
+  var hardware = SimulatedBoard.new([50, 60], seed: 3)
+  for source in 0..2 { hardware.add_defect(Defect { source, symptom: :stuck(false), start: 1280 }) }
+  with Pool = Reserve.new(4096) {
+    tasks.cancel_when(read_in_outage, () => with Board = copy hardware { noise.run() })
+  }
+}
+END
+
+# A board of the program's own, and readers on other cores than the driver's.
+expect_lines 'source 1: stuck at one value' '[5000, 5000]' \
+  'not enough random bytes were ready in time' <<'END'
+import cores
+import local/noise { Pool, Reserve }
+import local/noise/board { Board, ready_bit }
+import random
+import tasks
+
+// Source 1 gives only zeros.
+type OwnBoard { rng: random.Rng }
+
+OwnBoard is Board {
+  fn source_count(self) -> Size { 2 }
+  fn write_control(self, _source: Size, _value: u32) {}
+  fn capture(self) {}
+  fn read_status(self, _source: Size) -> u32 { ready_bit }
+  fn read_data(edit self, source: Size) -> u64 { if source == 0 { @rng.next() } else { 0 } }
+}
+
+fn draw_on_cores() -> List<Int> {
+  sizes = cores.map([1, 2], reader => noise.read(reader, 5000, forever).size)
+  if Pool.status().sources[1].last_fault is some(fault) { Console.print("source 1: {fault}") }
+  sizes
+}
+
+fn main() {
+  with Pool = Reserve.new(0) {
+    sizes = tasks.cancel_when(draw_on_cores, () => {
+      with Board = OwnBoard { rng: random.new(1) } { noise.run(pause: 1ms) }
+    })
+
+    Console.print("{sizes}")
+    _ = noise.read(1, 1, 1ms) catch e { Console.print("{e}") }
+  }
+}
+END
