@@ -9,8 +9,24 @@ trap 'rm -rf "$program"' EXIT
 cd "$program"
 
 stet new . tool empty > /dev/null
-stet add "$package" local/noise
+
+# A build only asks for the grants of the code that it reaches, but `add` names those that any of
+# the package needs.
+stet add "$package" local/noise > added || { cat added; exit 1; }
+if [ "$(grep -o '`may [^`]*`' added)" != '`may use tasks`' ]; then
+  cat added
+  echo 'The package should need `may use tasks`, and no other grant.'
+  exit 1
+fi
+
 echo '  may use tasks' >> package.stet
+
+# `add` passes over a module that needs trust, unless it's the main one. So import each of them.
+for file in $(cd "$package" && grep -l '^pub module' *.stet); do
+  echo "import local/noise/${file%.stet}"
+done | sed 's|/noise/noise$|/noise|' > src/main.stet
+echo 'fn main() {}' >> src/main.stet
+stet check
 
 # Builds the program that's on standard input, and expects it to print these lines and end.
 expect_lines() {
