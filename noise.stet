@@ -43,7 +43,7 @@ pub fn read(reader: Reader, count: Size, timeout: Duration) -> List<u8> fails Re
     (last Pool.take_available(asker, asked) returned some(bytes)
         and (asker, asked) == (reader, count)
         and result == bytes)
-      or (last Pool.collect(ticket) returned some(bytes)
+      or (last Pool.finish(ticket) returned some(bytes)
         and result == bytes
         and Pool.request(reader, count) returned ticket)
   }
@@ -51,7 +51,7 @@ pub fn read(reader: Reader, count: Size, timeout: Duration) -> List<u8> fails Re
   // A read never puts bytes back, and one that fails has taken none.
   claim never uses Pool.deposit
   claim if fails {
-    not Pool.take_available returned some(_) and not Pool.collect returned some(_)
+    not Pool.take_available returned some(_) and not Pool.finish returned some(_)
   }
 
   // A request is dealt bytes, so only a read that can wait may make one.
@@ -66,13 +66,7 @@ pub fn read(reader: Reader, count: Size, timeout: Duration) -> List<u8> fails Re
 
   waiting = Waiting { ticket: Pool.request(reader, count) }
   _ = Pool.filled_signal(waiting.ticket).wait_until(timeout, () => Pool.is_filled(waiting.ticket))
-
-  // Giving up is one step, or another core could spend the spare bytes on a read that's refused.
-  atomic Pool {
-    if Pool.collect(waiting.ticket) is some(bytes) { return bytes }
-    Pool.withdraw(waiting.ticket)
-  }
-
+  if Pool.finish(waiting.ticket) is some(bytes) { return bytes }
   fail if tasks.is_canceled() { :canceled } else { :timed_out }
 }
 

@@ -40,7 +40,7 @@ pub unique port type Reserve {
 
   // A closed ticket stays closed, and only collecting or withdrawing a request ends it.
   claim every method { shares.keeps_closed(old @shares, @shares) }
-  claim every method except [collect, withdraw] { shares.keeps_open(old @shares, @shares) }
+  claim every method except [finish, collect, withdraw] { shares.keeps_open(old @shares, @shares) }
 
 // - `available`: the spare bytes, which a reader with no request waiting can have at once.
 // - `sources`: in the board's order, or empty if the driver isn't running.
@@ -133,8 +133,30 @@ internal fn Reserve.request(edit self, reader: Reader, count: Size) -> Ticket us
 
 internal fn Reserve.is_filled(self, ticket: Ticket) -> Bool { @shares.is_filled(ticket) }
 
+// Collects a request if it has been filled, and otherwise withdraws it. That's one call of the
+// pool, or another core could spend the spare bytes on a read that's about to be refused.
+internal fn Reserve.finish(edit self, ticket: Ticket) -> List<u8>? uses tasks {
+  claim (result is not none) == (old self).is_filled(ticket)
+  claim if result is some(bytes) { old @bytes == @bytes + bytes and bytes.size == ticket.count }
+  claim if result is none {
+    @bytes.size == min(old @bytes.size, @shares.promised + @capacity)
+  }
+
+  // The request is over either way, and is only collected once.
+  claim if (old @shares).is_open(ticket) { @shares.is_closed(ticket) }
+  claim if result is not none { not (old @shares).is_closed(ticket) }
+  claim keeps_others_filled(old self, self, ticket)
+  claim every other: Ticket {
+    if other != ticket and (old @shares).is_open(other) { @shares.is_open(other) }
+  }
+
+  bytes = @collect(ticket)
+  if bytes is none { @withdraw(ticket) }
+  bytes
+}
+
 // Takes a request's bytes if it has been filled, and closes it.
-internal fn Reserve.collect(edit self, ticket: Ticket) -> List<u8>? uses tasks {
+fn Reserve.collect(edit self, ticket: Ticket) -> List<u8>? uses tasks {
   claim (result is not none) == (old self).is_filled(ticket)
   claim old @bytes == @bytes + (result else [])
   claim if result is some(bytes) { bytes.size == ticket.count }

@@ -129,6 +129,17 @@ fn Model.request(edit self, reader: Int, count: Int) {
   if granted == 0 { @queue.push_unique(reader) }
 }
 
+// Returns how many bytes the reader gets, unless it gives up.
+fn Model.finish(edit self, at: Int) -> Int? {
+  if @wishes[at].granted < @wishes[at].count {
+    @withdraw(at)
+    return none
+  }
+
+  @wishes[at].is_open = false
+  replace(edit @wishes[at].granted, 0)
+}
+
 fn Model.withdraw(edit self, at: Int) {
   @wishes[at].is_open = false
   @add(replace(edit @wishes[at].granted, 0))
@@ -177,7 +188,7 @@ type Event =
   | deposit(Amount)
   | read_now(Member, Small)
   | request(Member, Large)
-  | collect(u8)
+  | finish(u8)
   | withdraw(u8)
 
 test "the pool agrees with a slow model about who gets the spare bytes and the new ones" (
@@ -201,11 +212,9 @@ test "the pool agrees with a slow model about who gets the spare bytes and the n
         tickets.push(Pool.request(reader, count))
         model.request(reader, count)
       }
-      :collect(choice) => if not tickets.is_empty() {
+      :finish(choice) => if not tickets.is_empty() {
         at = Int(choice) % tickets.size
-        edit wish = model.wishes[at]
-        expect (Pool.collect(tickets[at]) is not none) == (wish.granted == wish.count)
-        if wish.granted == wish.count { wish = Wish { ..wish, granted: 0, is_open: false } }
+        expect Pool.finish(tickets[at])?.size == model.finish(at)
       }
       :withdraw(choice) => if not tickets.is_empty() {
         at = Int(choice) % tickets.size
