@@ -54,6 +54,9 @@ pub fn read(reader: Reader, count: Size, timeout: Duration) -> List<u8> fails Re
     not Pool.take_available returned some(_) and not Pool.finish returned some(_)
   }
 
+  // A request isn't left to the cleanup, since another core could fill it before that runs.
+  claim after Pool.request(_, _) returned ticket { Pool.finish(ticket) called }
+
   // A request is dealt bytes, so only a read that can wait may make one.
   claim before Pool.request(_, _) { timeout > 0s }
 

@@ -436,7 +436,8 @@ test "a read that's refused on one core has had no spare bytes, whatever happens
       read(1, count, if count == 8 { 1s } else { 2s }) catch :timed_out { [] }
     })
 
-    expect Pool.status().available == 10 - replies[1].size
+    expect replies[0].is_empty()
+    expect (replies[1].size, Pool.status().available) is (8, 2) | (0, 10)
   })
 }
 
