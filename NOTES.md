@@ -1,8 +1,7 @@
 # Notes
 
 ## Open questions about the spec
-- **Should a copy's fault name the first source even if it matches another copy sooner?** It names the first source that gave the word which it matches first, and that can be a copy's. If sources 1 and 2 follow source 0 by 74 and 138 samples, from captures 660 and 670, source 2 names source 1. All three still fail. Doing better means searching on after the first match, and the search is to go no further than it does.
-- **Should spare bytes go back to the reserve if a filled request is never collected?** That only happens if a panic stops the reader's task between the two. The request then counts as giving up, so all its bytes are dealt to those who wait.
+None.
 
 ## Rules that must always hold
 1. I never get a bit from a window that failed a test, or that hasn't been tested yet.
@@ -16,7 +15,7 @@
 ## Other rules
 - Every source is compared with every other, and both sources of a correlated pair fail, even if one is plainly later.
 - A repeat is one bit or a pattern. The search for copies, exact or noisy, goes no further than README.md says.
-- A copy's fault names the source that first gave the samples that it matched.
+- A copy's fault names the source that first gave the samples which it matches soonest, even if that source is itself a copy.
 - A window stays in quarantine until the next one from its source has passed too.
 - A source has 16 rounds after it's powered on to give a whole window, or it fails as silent.
 - Four windows in a row have to pass before a source is healthy, and the first three are discarded.
@@ -30,5 +29,6 @@
 - A read with any timeout above zero waits. One with `0s` holds nobody up.
 - New bytes are dealt equally among the waiting readers, and so are those of a request that gives up. They only go to the reserve once nobody waits, as far as there's room. What was dealt to a request stays with it until it's filled or gives up.
 - After those bytes are dealt, or a request gives up, a reader's oldest waiting request is filled if the spare bytes cover what it still lacks. If several could be, the one made first is, and this repeats until none can be.
+- A request that's filled but never collected, because a panic stopped its reader, counts as giving up. All its bytes are dealt to those who wait.
 - Stopping the driver doesn't fail the reads that are waiting, since it can be run again.
 - If a panic stops the driver's task, the status shows no sources, but they stay powered until a driver is next started.

@@ -61,6 +61,19 @@ test "a copy's fault names the source that first gave the samples" {
   }
 }
 
+test "a copy's fault names another copy, if that's the one it matches soonest" {
+  var board = SimulatedBoard.new([50, 50, 50], seed: 1)
+  board.add_defect(Defect { source: 1, symptom: :following(0, 74), start: 660 })
+  board.add_defect(Defect { source: 2, symptom: :following(0, 138), start: 670 })
+  with Board = take board {
+    var driver = Driver.new()
+    _ = driver.run(11)
+    expect driver.health().map(health => health.failures) == [1, 1, 1]
+    expect driver.health().map(health => health.last_fault)
+      == [some(:correlated(1)), some(:correlated(0)), some(:correlated(1))]
+  }
+}
+
 test "a board whose sources are all bad gives nothing, and keeps being retried" {
   defects = [
     Defect { source: 0, symptom: :repeating(5000) },

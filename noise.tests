@@ -215,6 +215,31 @@ test "a reader that's stopped while it waits gives its share back" {
   expect read(2, 3, 0s) == [1, 2, 3]
 }
 
+test "a reader that's stopped once it's filled gives up all its bytes, even the spare ones" {
+  Pool.deposit(zeros(10), [])
+  other = Pool.request(2, 100)
+  sim.allow_panics(1)
+  tasks.isolated(() => {
+    _ = tasks.all(
+      () => read(1, 12, forever),
+      () => {
+        _ = tasks.sleep(1s)
+
+        // Each reader is dealt 2, and the spare bytes complete reader 1.
+        Pool.deposit(zeros(4), [])
+        expect Pool.status().available == 0
+        panic("a bug in the reader's program")
+      },
+    )
+  }) catch tasks.StopReport(_) {}
+
+  expect Pool.status().available == 0
+  Pool.deposit(zeros(85), [])
+  expect not Pool.is_filled(other)
+  Pool.deposit(zeros(1), [])
+  expect Pool.is_filled(other)
+}
+
 test "readers who act at once, with some giving up, never share a byte" {
   simulate(only: [], () => {
     replies = tasks.cancel_when(
