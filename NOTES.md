@@ -11,6 +11,8 @@ None.
 5. A source that merely favors 0 or 1 doesn't make my bytes favor either.
 6. While I wait, I get as many of the new bytes as any other reader, however much they ask for, so no stream of small reads can starve me.
 7. If the spare bytes can complete my oldest request, I'm not kept waiting or refused.
+8. A read of mine that's refused costs the reserve none of its spare bytes, whatever happens on another core.
+9. I can use the whole package from my own program just as README.md says, granting it tasks and nothing more.
 
 ## Other rules
 - Every source is compared with every other, and both sources of a correlated pair fail, even if one is plainly later.
