@@ -6,12 +6,19 @@ pub module
 import ./board { Board, power_bit, ready_bit }
 import ./extract { extract }
 import ./screening { is_clean, screen }
-import ./source { Source, has_moved_on }
+import ./source { OffHealth, Source, has_moved_on, is_reset }
 import ./window { Reading, Window, remember, window_words }
 
 pub type Fault = screening.Fault
 pub type Health = source.Health
 pub type State = source.State
+
+// Why a number couldn't be retired.
+pub data NoSuchSource { number: Int }
+
+NoSuchSource is Shown {
+  fn text(self) -> Text { "the board has no source {@number}" }
+}
 
 // It's unique because a copy would release the same quarantined windows again. Use one for each
 // board.
@@ -68,6 +75,27 @@ pub fn Driver.poll(edit self) -> List<u8> uses Board {
 
 // Returns the health of each source, in the board's order.
 pub fn Driver.health(self) -> List<Health> { @sources.map(source => source.health) }
+
+// Switches a source off until it's reinstated, and discards its window in quarantine. Does nothing
+// if it's already retired.
+pub fn Driver.retire(edit self, number: Int) fails NoSuchSource uses Board {
+  health = @sources.get(number)?.health else fail NoSuchSource { number }
+  if health.state is not :retired { @reset(number, Health { ..health, state: :retired }) }
+}
+
+// Has a retired source start as on a new driver, though it keeps its count of failures and its last
+// fault. Does nothing for any other number.
+pub fn Driver.reinstate(edit self, number: Int) {
+  edit source = @sources.get(number) else return
+  if source.health.state is :retired { source.reset(Health { ..source.health, state: :resting }) }
+}
+
+// Switches a source off, and gives it this health. Does nothing if the board lacks it.
+internal fn Driver.reset(edit self, number: Int, health: OffHealth) uses Board {
+  edit source = @sources.get(number) else return
+  if source.wants_power() { Board.write_control(number, 0) }
+  source.reset(health)
+}
 
 // Turns every source off, and discards what's in quarantine.
 pub fn Driver.stop(take self) uses Board {

@@ -305,3 +305,118 @@ test "a source that's off is ignored, even if it says that it's ready" {
     }
   }
 }
+
+fn sound_pair() -> SimulatedBoard { SimulatedBoard.new([50, 50], seed: 1) }
+
+fn following_pair(delay: Delay = 16, start: Size = 0) -> SimulatedBoard {
+  var board = sound_pair()
+  board.add_defect(Defect { source: 1, symptom: :following(0, delay), start })
+  board
+}
+
+// What has been written to a source's control register.
+fn controls_of(source: Size) -> List<u32> {
+  Board.write_control.calls.filter(call => call.args.source == source).map(call => call.args.value)
+}
+
+test "a source and its follower keep failing, and give nothing" with Board = following_pair() {
+  var driver = Driver.new()
+  expect driver.run(200).is_empty()
+  expect driver.health().map(health => health.failures) == [8, 8]
+}
+
+test "a follower that's retired from the start is never switched on" with Board = following_pair() {
+  var driver = Driver.new()
+  driver.retire(1)
+  expect driver.run(7).is_empty() and driver.poll().size == 418
+  expect 418 + driver.run(192).size == 80_882
+  expect driver.health() == [Health { state: :healthy }, Health { state: :retired }]
+  expect controls_of(1) == [0]
+}
+
+test "retiring a follower that has failed lets its leader recover" with Board = following_pair() {
+  var driver = Driver.new()
+  expect driver.run(4).is_empty()
+  expect driver.health().map(health => health.failures) == [1, 1]
+  driver.retire(1)
+  expect driver.run(7).is_empty() and driver.health()[0].state is :healthy
+  expect driver.poll().size == 419
+  expect driver.health()[1] == Health { state: :retired, failures: 1, last_fault: :correlated(0) }
+  driver.reinstate(1)
+  expect driver.health()[1] == Health { state: :resting, failures: 1, last_fault: :correlated(0) }
+}
+
+test "a number that isn't on the board can't be retired" with Board = sound_pair() {
+  var driver = Driver.new()
+  _ = driver.run(8)
+  number = each(2, -1, Int.max_value())
+  expect driver.retire(number) fails NoSuchSource { number }
+  expect "{NoSuchSource { number }}" == "the board has no source {number}"
+  driver.reinstate(number)
+  expect driver.health() == List.filled(2, Health { state: :healthy })
+  expect driver.run(2).size > 1600
+}
+
+test "retiring and at once reinstating a source restarts it" with Board = sound_pair() {
+  var driver = Driver.new()
+  _ = driver.run(8)
+  driver.retire(0)
+  for source in 0..2 { driver.reinstate(source) }
+  expect driver.health() == [Health { state: :resting }, Health { state: :healthy }]
+  expect controls_of(0) == [0, power_bit, 0]
+
+  polls: List<(Int, State)> = [
+    (419, :starting),
+    (423, :starting),
+    (418, :starting),
+    (418, :on_probation),
+    (413, :on_probation),
+    (421, :on_probation),
+    (422, :healthy),
+    (839, :healthy),
+  ]
+
+  for (size, state) in polls {
+    expect driver.poll().size == size
+    expect driver.health() == [Health { state }, Health { state: :healthy }]
+  }
+
+  expect controls_of(0) == [0, power_bit, 0, power_bit] and controls_of(1) == [0, power_bit]
+}
+
+// Returns the health after each of 60 rounds, in which source 0 rests, fails and then recovers.
+fn course_of_recovery(before_poll: fn(edit Driver)) -> List<List<Health>> {
+  with Board = board_with([Defect { source: 0, symptom: :stuck(true), cure: :at(1500) }]) {
+    var driver = Driver.new()
+    List.filled_by(60, _ => {
+      before_poll(edit driver)
+      _ = driver.poll()
+      driver.health()
+    })
+  }
+}
+
+test "reinstating a source that isn't retired changes no rest or probation" {
+  expect course_of_recovery((edit driver) => driver.reinstate(0))
+    == course_of_recovery((edit _) => {})
+}
+
+test "what a retired source gave is still searched for copies" {
+  with Board = following_pair(delay: 4096, start: 640) {
+    var driver = Driver.new()
+    _ = driver.run(10)
+    driver.retire(0)
+    expect driver.poll().is_empty()
+    expect driver.health()
+      == [Health { state: :retired }, Health { failures: 1, last_fault: :correlated(0) }]
+  }
+}
+
+test "every source can be retired, and none is ever restarted" with Board = sound_pair() {
+  var driver = Driver.new()
+  _ = driver.run(8)
+  for source in [0, 1, 0] { driver.retire(source) }
+  expect driver.run(300).is_empty()
+  expect driver.health() == List.filled(2, Health { state: :retired })
+  for source in 0..2 { expect controls_of(source) == [0, power_bit, 0] }
+}

@@ -20,9 +20,13 @@ const forgiveness_rounds = 256
 // - `starting`: powered on, but it hasn't given a whole window yet.
 // - `on_probation`: tested, but not used.
 // - `healthy`: tested and used.
-pub type State = resting | starting | on_probation | healthy
+// - `retired`: powered off, until an operator reinstates it.
+pub type State = resting | starting | on_probation | healthy | retired
 
 pub data Health { state: State = :resting, failures: Size = 0, last_fault: Fault? = none }
+
+// The health of a source that an operator has just retired or reinstated.
+pub type OffHealth = Health where it.state is :resting | :retired
 
 type Rest = Int where first_rest_rounds <= it <= max_rest_rounds
 
@@ -47,31 +51,52 @@ pub fn Source.new() -> Source {
   Source {}
 }
 
-pub fn Source.wants_power(self) -> Bool { @health.state is not :resting }
+pub fn Source.wants_power(self) -> Bool { @health.state is not (:resting | :retired) }
+
+// Makes the source as a new one is, but for its health and the memory of what it gave.
+pub fn Source.reset(edit self, health: OffHealth) {
+  claim is_reset(old self, self, health)
+
+  self = Source { health, recent: @recent }
+}
+
+// The quarantine is empty, and the rests begin again at one round.
+pub spec fn is_reset(before: Source, after: Source, health: Health) -> Bool {
+  after.health == health
+    and after.held is none
+    and after.recent == before.recent
+    and (after.rounds_in_state, after.rest, after.next_rest) == (0, 1, 1)
+}
 
 // The windows that have passed in a row, as far as probation counts them.
 spec fn Source.passes(self) -> Int {
   claim (result == 4) == (@health.state is :healthy)
 
   match @health.state {
-    :resting | :starting => 0
+    :resting | :starting | :retired => 0
     :on_probation => min(1 + @rounds_in_state, 3)
     :healthy => 4
   }
 }
 
 spec fn Source.rounds_until_restart(self) -> Int {
-  claim 0 <= result <= 256 and (result == 0) == @wants_power()
+  claim 0 <= result <= 256 and (result == 0) == (@health.state is not :resting)
 
   if @health.state is :resting { max(@rest - @rounds_in_state, 1) } else { 0 }
 }
 
 // What a round does to a source. Only four passes in a row make it healthy, a failure on probation
-// or after it turns the source off, and every rest comes to an end.
+// or after it turns the source off, and every rest comes to an end. Only an operator retires a
+// source, and then its health doesn't change.
 pub spec fn has_moved_on(before: Source, after: Source, passed: Bool) -> Bool {
   after.passes() == (if passed and before.wants_power() { min(before.passes() + 1, 4) } else { 0 })
     and (if before.passes() > 0 { after.wants_power() == passed })
-    and if not before.wants_power() {
+    and (if before.health.state is :retired {
+      after.health == before.health
+    } else {
+      after.health.state is not :retired
+    })
+    and if before.health.state is :resting {
       after.rounds_until_restart() == before.rounds_until_restart() - 1
     }
 }
@@ -82,11 +107,11 @@ pub fn Source.advance(edit self, window: Window?, fault: Fault?) -> Window? {
   spec was = old @health.state
 
   claim result == if fault is none and was is :healthy { old @held } else { none }
-  claim @held == if fault is none and was is not :resting { window } else { none }
+  claim @held == if fault is none and was is not (:resting | :retired) { window } else { none }
   claim @recent == remember(old @recent, window)
 
   // A failure turns the source off, and the only way back is through probation.
-  claim if fault is not none { @health.state is :resting | :starting }
+  claim if fault is not none { @health.state is :resting | :starting | :retired }
   claim if fault is not none and was is :on_probation | :healthy { @health.state is :resting }
   claim if @health.state is :healthy { was is :on_probation | :healthy }
   claim has_moved_on(old self, self, fault is none)
@@ -97,6 +122,7 @@ pub fn Source.advance(edit self, window: Window?, fault: Fault?) -> Window? {
   previous = @held.take()
   @rounds_in_state += 1
   state = @health.state
+  if state is :retired { return none }
   if state is :resting {
     if @rounds_in_state >= @rest { @enter(:starting) }
     return none
@@ -115,7 +141,7 @@ pub fn Source.advance(edit self, window: Window?, fault: Fault?) -> Window? {
 
 fn Source.count_pass(edit self) {
   match @health.state {
-    :resting => {}
+    :resting | :retired => {}
     :starting => @enter(:on_probation)  // That was the first window of its probation.
     :on_probation => if 1 + @rounds_in_state >= probation_windows { @enter(:healthy) }
     :healthy => if @rounds_in_state >= forgiveness_rounds { @next_rest = first_rest_rounds }

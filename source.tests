@@ -85,3 +85,19 @@ test "a released window is the fourth or later of a streak that goes on" (streak
     _ = source.sit_out_rest()
   }
 }
+
+test "a reset source rests for one round, and its rests begin again at one" {
+  var source = started()
+  for _ in 0..5 {
+    _ = source.fail_with(:stuck)
+    _ = source.sit_out_rest()
+  }
+
+  _ = source.fail_with(:stuck)
+  source.reset(source.health)
+  expect source.sit_out_rest() == 1
+  for expected in [1, 2] {
+    _ = source.fail_with(:stuck)
+    expect source.sit_out_rest() == expected
+  }
+}
