@@ -90,6 +90,11 @@ pub fn Driver.reinstate(edit self, number: Int) {
   if source.health.state is :retired { source.reset(Health { ..source.health, state: :resting }) }
 }
 
+// Discards the windows in quarantine, so that no later poll returns a bit captured before now.
+pub fn Driver.flush(edit self) {
+  for edit source in @sources { source.flush() }
+}
+
 // Switches a source off, and gives it this health. Does nothing if the board lacks it.
 internal fn Driver.reset(edit self, number: Int, health: OffHealth) uses Board {
   edit source = @sources.get(number) else return

@@ -420,3 +420,78 @@ test "every source can be retired, and none is ever restarted" with Board = soun
   expect driver.health() == List.filled(2, Health { state: :retired })
   for source in 0..2 { expect controls_of(source) == [0, power_bit, 0] }
 }
+
+test "a flush costs one round's bytes, and nothing else" {
+  unflushed = with Board = sound_pair() {
+    var driver = Driver.new()
+    _ = driver.run(9)
+    driver.poll()
+  }
+
+  with Board = sound_pair() {
+    var driver = Driver.new()
+    _ = driver.run(8)
+    driver.flush()
+    expect driver.poll().is_empty()
+    expect driver.health() == List.filled(2, Health { state: :healthy })
+    expect driver.poll() == unflushed and unflushed.size == 841
+  }
+}
+
+test "flushing changes no rest or probation" {
+  expect course_of_recovery((edit driver) => driver.flush()) == course_of_recovery((edit _) => {})
+}
+
+test "what was flushed is still searched for copies" {
+  with Board = following_pair(delay: 4096, start: 640) {
+    var driver = Driver.new()
+    _ = driver.run(10)
+    driver.flush()
+    expect driver.poll().is_empty()
+    expect driver.health()[1] == Health { failures: 1, last_fault: :correlated(0) }
+  }
+}
+
+type Number = Int where 0 <= it < 3
+type Control = retire(Number) | reinstate(Number) | flush
+type Gap = Int where 0 <= it <= 6
+
+// Every source is sound. So its bytes begin with the window of its seventh round after it was new
+// or reinstated, and each window comes out a round late.
+test "the bytes are just those of the windows that no control shut out" (
+  steps: [(Control, Gap); 10],
+) {
+  raw = with Board = board_with([]) { raw_rounds(steps.sum(((_, gap)) => gap)) }
+  with Board = board_with([]) {
+    var driver = Driver.new(), round = 0, first_unflushed = 0
+    var first_used: List<Int?> = [6, 6, 6]
+    for (control, gap) in steps {
+      match control {
+        :retire(number) => {
+          driver.retire(number)
+          first_used[number] = none
+        }
+        :reinstate(number) => {
+          driver.reinstate(number)
+          if first_used[number] is none { first_used[number] = round + 6 }
+        }
+        :flush => {
+          driver.flush()
+          first_unflushed = round
+        }
+      }
+
+      for _ in 0..gap {
+        var expected = List<u8>()
+        for number in 0..3 {
+          if first_used[number] is some(first) and round > max(first, first_unflushed) {
+            expected.append(extract(raw[round - 1][number]))
+          }
+        }
+
+        expect driver.poll() == expected
+        round += 1
+      }
+    }
+  }
+}

@@ -68,6 +68,17 @@ pub spec fn is_reset(before: Source, after: Source, health: Health) -> Bool {
     and (after.rounds_in_state, after.rest, after.next_rest) == (0, 1, 1)
 }
 
+// Empties the quarantine, and changes nothing else.
+pub fn Source.flush(edit self) {
+  claim is_flushed(old self, self)
+
+  @held = none
+}
+
+pub spec fn is_flushed(before: Source, after: Source) -> Bool {
+  after == Source { ..before, held: none }
+}
+
 // The windows that have passed in a row, as far as probation counts them.
 spec fn Source.passes(self) -> Int {
   claim (result == 4) == (@health.state is :healthy)
