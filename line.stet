@@ -100,6 +100,13 @@ fn Line.grant_first(edit self, share: Size) -> (Size, Ticket?) {
   (share, none)
 }
 
+// Returns how many bytes its requests had been granted, and leaves them with none.
+fn Line.take_back(edit self) -> Size {
+  var granted = 0
+  for at in 0..@requests.size { granted += replace(edit @requests[at].granted, 0) }
+  granted
+}
+
 // Removes a request, if it's here, and returns what it had been granted.
 fn Line.remove(edit self, ticket: Ticket) -> Size {
   claim @granted() == (old self).granted() - result and @turn == old @turn

@@ -9,6 +9,7 @@ part reserve
 
 import tasks { Notify }
 import ./board { Board }
+import ./controls { Controls, Orders }
 import ./driver { Driver, Health }
 import ./shares { Shares, Ticket }
 
@@ -95,9 +96,14 @@ pub fn run(pause: Duration = 10ms) uses Pool, Board, tasks {
   _reporting = Reporting {}
   var running = Driver.new()
   while tasks.yield_now() {
+    orders = Pool.take_orders()
+    if orders.flush { running.flush() }
     bytes = running.poll()
     Pool.deposit(bytes, running.health())
-    if bytes.is_empty() {
+
+    // The round after a flush gives nothing, though bytes are still coming.
+    is_refilling = orders.flush and running.health().any(health => health.state is :healthy)
+    if bytes.is_empty() and not is_refilling {
       _ = tasks.sleep(pause)
     } else if Pool.is_full() {
       _ = Pool.low_signal().wait_until(pause, () => Pool.is_low())

@@ -482,3 +482,94 @@ test "in an outage, the spare bytes only go to reads that return them" (
     expect Pool.status().available + replies.sum(bytes => bytes.size) == 10
   })
 }
+
+// Runs `work` once the only source has given 5,447 bytes and failed for good.
+fn after_failure(work: fn()) {
+  var board = SimulatedBoard.new([50], 1)
+  board.add_defect(Defect { source: 0, symptom: :stuck(false), start: 1280 })
+  tasks.cancel_when(
+    () => {
+      while Pool.status().sources.all(health => health.failures == 0) { _ = tasks.sleep(5ms) }
+      work()
+    },
+    () => with Board = copy board { run() },
+  )
+}
+
+test "a flush discards the spare bytes" with Pool = Reserve.new(4096) {
+  after_failure(() => {
+    expect Pool.flush() == 4096
+    expect read(1, 1, 0s) fails :timed_out
+    expect Pool.flush() == 0
+  })
+}
+
+test "a flush discards what was dealt to a read, which goes on waiting" {
+  with Pool = Reserve.new(4096) {
+    start = Clock.monotonic()
+    _ = tasks.all(
+      () => {
+        expect read(1, 10_000, 2s) fails :timed_out
+        expect Clock.monotonic() - start == 2s
+      },
+      () => {
+        _ = tasks.sleep(1ms)
+        after_failure(() => expect Pool.flush() == 5447)
+      },
+    )
+
+    expect Pool.status().available == 0
+  }
+}
+
+test "a flush wakes the driver, which doesn't pause until the reserve is full again" {
+  while_driver_pauses(() => {
+    expect Pool.flush() == 256
+    _ = tasks.sleep(1s)
+    expect Pool.status().available == 256
+  })
+}
+
+// Wraps a board, and uses the pool's controls just before a capture, as another core might.
+type Control = flush
+type Operator { plan: List<(Size, Control)>, captures: Size = 0 }
+
+Operator is Board {
+  forward source_count, write_control, read_status, read_data
+
+  fn capture(edit self) {
+    for (at, control) in @plan {
+      if at != @captures { continue }
+      match control {
+        :flush => _ = Pool.flush()
+      }
+    }
+
+    @captures += 1
+    Board.capture()
+  }
+}
+
+// What each round gives on a sound pair of sources, with no controls.
+fn bytes_by_round(rounds: Size) -> List<List<u8>> {
+  with Board = SimulatedBoard.new([50, 50], 1) {
+    var polled = Driver.new()
+    List.filled_by(rounds, _ => polled.poll())
+  }
+}
+
+test "a flush discards the round that's under way, and the windows that it captured" {
+  // Round 10 would give out the windows of round 9, and round 11 those of round 10.
+  expected = bytes_by_round(16)[12..].flat_map(bytes => bytes)
+  plan: List<(Size, Control)> = [(10 * 64 + each(0, 63), :flush)]
+  with Pool = Reserve.new(0) {
+    bytes = tasks.cancel_when(
+      () => read(1, expected.size, 1s),
+      () => with Board = SimulatedBoard.new([50, 50], 1) {
+        with Board = Operator { plan } { run() }
+      },
+    )
+
+    expect bytes == expected
+  }
+}

@@ -3,15 +3,19 @@
 part of noise
 
 // All the bytes are in one list, which only `deposit` adds to, and a reader's are removed as it
-// gets them. They're taken from the end, since the order of random bytes doesn't matter. The type
-// is unique because a copy would give them out again.
+// gets them, or at a flush. They're taken from the end, since the order of random bytes doesn't
+// matter. The type is unique because a copy would give them out again.
 pub unique port type Reserve {
   bytes: List<u8> = [],
   peak_size: Size = 0,  // The most that `bytes` has held since it last gave memory back.
   capacity: Size,
   shares: Shares = Shares.new(),
   health: List<Health> = [],
+  controls: Controls = Controls.new(),
   low: Notify,  // Wakes the driver.
+
+  // The requests that were filled before a flush, with bytes that no other may have.
+  set_aside: Map<Ticket, List<u8>> = Map(),
 
   // Each read has its own signal, so that filling one doesn't wake a whole crowd.
   signals: Map<Ticket, Notify> = Map(),
@@ -83,15 +87,37 @@ pub fn Reserve.new(capacity: Size) -> Reserve uses tasks {
 
 pub fn Reserve.status(self) -> Status { Status { available: @available(), sources: @health } }
 
-// Adds a round's output. Whatever is neither wanted nor has room is discarded.
+// Discards all that was captured before now: the spare bytes, those dealt to waiting requests, the
+// windows in quarantine and any round that's under way. Returns how many spare and dealt bytes that
+// was. Waiting requests go on waiting, and one that was already filled keeps its bytes.
+pub fn Reserve.flush(edit self) -> Size uses tasks {
+  for ticket in @shares.filled_tickets() {
+    @set_aside[ticket] = @collect(ticket) else panic("a filled request can be collected")
+  }
+
+  discarded = @bytes.size
+  @shares.take_back()
+  @bytes.clear()
+  @release_memory()
+  @controls.flush()
+  @low.wake_all()
+  discarded
+}
+
+// Begins a round. The driver has to carry the orders out before it captures anything.
+internal fn Reserve.take_orders(edit self) -> Orders { @controls.take_orders() }
+
+// Adds a round's output, unless a control has spoiled it. Whatever is neither wanted nor has room
+// is discarded.
 internal fn Reserve.deposit(edit self, bytes: [u8], take health: List<Health>) uses tasks {
   claim is_start_of(@bytes, old @bytes + bytes)
   claim @bytes.size == min(old @bytes.size + bytes.size, @shares.promised + @capacity)
   claim is_shared_out(old @shares, @shares, bytes.size)
 
+  @health = health
+  if @controls.is_round_spoiled { return }
   @bytes.extend(bytes)
   @peak_size = max(@peak_size, @bytes.size)
-  @health = health
   @settle(bytes.size)
 }
 
@@ -131,7 +157,9 @@ internal fn Reserve.request(edit self, reader: Reader, count: Size) -> Ticket us
   ticket
 }
 
-internal fn Reserve.is_filled(self, ticket: Ticket) -> Bool { @shares.is_filled(ticket) }
+internal fn Reserve.is_filled(self, ticket: Ticket) -> Bool {
+  @shares.is_filled(ticket) or @set_aside.has(ticket)
+}
 
 // Collects a request if it has been filled, and otherwise withdraws it. That's one call of the
 // pool, or another core could spend the spare bytes on a read that's about to be refused.
@@ -168,18 +196,20 @@ fn Reserve.collect(edit self, ticket: Ticket) -> List<u8>? uses tasks {
 
   claim keeps_others_filled(old self, self, ticket)
 
-  if not @is_filled(ticket) { return none }
+  if not @shares.is_filled(ticket) { return @set_aside.swap_remove(ticket) }
   @shares.close(ticket)
   @hand_out(ticket.count)
 }
 
-// Closes a request, and passes what it was promised to the others. Does nothing if it's closed.
+// Closes a request, and passes what it was promised to the others, unless it was set aside. Does
+// nothing if it's closed.
 internal fn Reserve.withdraw(edit self, ticket: Ticket) uses tasks {
   claim if (old @shares).is_open(ticket) { @shares.is_closed(ticket) }
   claim keeps_others_filled(old self, self, ticket)
   claim @bytes.size == min(old @bytes.size, @shares.promised + @capacity)
 
   _ = @signals.swap_remove(ticket)
+  _ = @set_aside.swap_remove(ticket)
   spare = @available()
   @shares.close(ticket)
   @settle(@available() - spare)

@@ -110,7 +110,7 @@ test "the reserve gives its memory back, however its requests end" (
 
 // A slow model of the rules in NOTES.md. It deals single bytes round a queue of readers, and looks
 // through every request for one that the spare bytes complete.
-type Wish { reader: Int, count: Int, granted: Int = 0, is_open: Bool = true }
+type Wish { reader: Int, count: Int, granted: Int = 0, is_open: Bool = true, is_old: Bool = false }
 type Model { capacity: Int, spare: Int = 0, wishes: List<Wish> = [], queue: List<Int> = [] }
 
 fn Model.oldest_waiting(self, reader: Int) -> Int? {
@@ -142,7 +142,18 @@ fn Model.finish(edit self, at: Int) -> Int? {
 
 fn Model.withdraw(edit self, at: Int) {
   @wishes[at].is_open = false
-  @add(replace(edit @wishes[at].granted, 0))
+  granted = replace(edit @wishes[at].granted, 0)
+  @add(if @wishes[at].is_old { 0 } else { granted })
+}
+
+fn Model.flush(edit self) -> Int {
+  var discarded = replace(edit @spare, 0)
+  for edit wish in @wishes {
+    wish.is_old = wish.granted == wish.count
+    if not wish.is_old { discarded += replace(edit wish.granted, 0) }
+  }
+
+  discarded
 }
 
 fn Model.add(edit self, count: Int) {
@@ -190,6 +201,7 @@ type Event =
   | request(Member, Large)
   | finish(u8)
   | withdraw(u8)
+  | flush
 
 test "the pool agrees with a slow model about who gets the spare bytes and the new ones" (
   events: List<Event>,
@@ -221,6 +233,10 @@ test "the pool agrees with a slow model about who gets the spare bytes and the n
         Pool.withdraw(tickets[at])
         model.withdraw(at)
       }
+      :flush => {
+        expect Pool.flush() == model.flush()
+        _ = Pool.take_orders()
+      }
     }
 
     expect Pool.status().available == model.spare
@@ -240,4 +256,73 @@ test "a crowd of 20,000 gives up one by one, and the spare bytes fill what each 
     reserve.withdraw(ticket)
     expect reserve.is_filled(small[reader]) == (reader < 15_000)
   }
+}
+
+test "a request that's filled before a flush keeps its bytes, and no other gets them" {
+  var reserve = Reserve.new(100)
+  filled = reserve.request(1, 4)
+  waiting = reserve.request(2, 10)
+  reserve.deposit(counting(0, 9), [])
+  expect reserve.flush() == 5 and reserve.flush() == 0
+  _ = reserve.take_orders()
+  reserve.deposit(counting(100, 9), [])
+  if each(true, false) {
+    expect reserve.finish(filled) == counting(5, 4)
+  } else {
+    reserve.withdraw(filled)
+  }
+
+  expect reserve.finish(filled) is none and not reserve.is_filled(waiting)
+  reserve.deposit([109], [])
+  expect reserve.finish(waiting) == counting(100, 10)
+  expect reserve.status().available == 0
+}
+
+// Each deposited byte has its own value, and later ones have higher values. `none` is a flush.
+test "no read that wasn't filled before a flush gets a byte from before it" (steps: List<Step?>) {
+  var reserve = Reserve.new(256), given = Set<u8>(), deposited = 0, first_unflushed = 0
+  var tickets = List<Ticket>(), first_allowed = List<Int>()
+  for step in steps {
+    match step {
+      none => {
+        first_unflushed = deposited
+        for at, ticket in tickets {
+          if not reserve.is_filled(ticket) { first_allowed[at] = deposited }
+        }
+
+        _ = reserve.flush()
+        _ = reserve.take_orders()
+      }
+      some(:deposit(count)) => if deposited + count <= 256 {
+        reserve.deposit(counting(deposited, count), [])
+        deposited += count
+      }
+      some(:take_now(count)) => for byte in reserve.take_available(0, count) else [] {
+        expect byte >= first_unflushed and given.add(byte)
+      }
+      some(:request(reader, count)) => {
+        tickets.push(reserve.request(Int(reader), count))
+        first_allowed.push(first_unflushed)
+      }
+      some(:collect(choice)) => if not tickets.is_empty() {
+        at = Int(choice) % tickets.size
+        for byte in reserve.collect(tickets[at]) else [] {
+          expect byte >= first_allowed[at] and given.add(byte)
+        }
+      }
+      some(:withdraw(choice)) => if not tickets.is_empty() {
+        reserve.withdraw(tickets[Int(choice) % tickets.size])
+      }
+    }
+  }
+}
+
+test "the reserve gives its memory back at a flush" {
+  var reserve = Reserve.new(1000)
+  ticket = reserve.request(1, 200_000)
+  reserve.deposit(List.filled(100_000, u8(0)), [])
+  expect reserve.flush() == 100_000
+  _ = reserve.take_orders()
+  reserve.withdraw(ticket)
+  expect has_given_memory_back(edit reserve)
 }

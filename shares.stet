@@ -119,6 +119,8 @@ pub fn Shares.has_line(self, reader: Reader) -> Bool { @lines.has(reader) }
 
 pub fn Shares.is_filled(self, ticket: Ticket) -> Bool { @filled.has(ticket) }
 
+pub fn Shares.filled_tickets(self) -> List<Ticket> { @filled.keys() }
+
 // Adds a request behind the reader's others.
 pub fn Shares.request(edit self, reader: Reader, count: Size) -> Ticket {
   require count > 0
@@ -197,6 +199,12 @@ pub fn Shares.close(edit self, ticket: Ticket) {
   } else {
     @changed.push(ticket.reader)
   }
+}
+
+// Takes back what the waiting requests have been granted. They keep their places.
+pub fn Shares.take_back(edit self) {
+  for _, edit line in @lines { @promised -= line.take_back() }
+  @changed = @lines.keys()
 }
 
 // Gives every waiting reader one turn. Returns how many bytes they needed.
