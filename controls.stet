@@ -1,10 +1,21 @@
 // Keeps what an operator has told the pool, until the driver hears of it before its next round.
+// Meanwhile it shows the sources as they'll be then.
 
-// What the driver has to do before its next round.
-internal data Orders { flush: Bool }
+import ./driver { Health, NoSuchSource }
+import ./source { OffHealth }
+
+// What the driver has to do before its next round. Retiring and reinstating are both resets, so
+// only a source's latest one matters.
+internal data Orders { resets: List<(Int, OffHealth)>, flush: Bool }
 
 internal type Controls {
-  pub readonly is_flush_due: Bool = false,
+  // This is empty until a run's first round has ended.
+  pub readonly health: List<Health> = [],
+
+  // The health that each number was given when it was last retired or reinstated.
+  resets: Map<Int, OffHealth> = Map(),
+  resets_due: Set<Int> = Set(),
+  is_flush_due: Bool = false,
 
   // The driver has yet to hear that some bits are shut out, so its round's bytes can't be used.
   pub readonly is_round_spoiled: Bool = false,
@@ -12,12 +23,57 @@ internal type Controls {
 
 internal fn Controls.new() -> Controls { Controls {} }
 
+internal fn Controls.is_retired(self, number: Int) -> Bool {
+  @resets.get(number)?.state is some(:retired)
+}
+
+internal fn Controls.retired(self) -> List<Int> {
+  @resets.keys().filter(number => @is_retired(number)).sorted()
+}
+
+internal fn Controls.retire(edit self, number: Int) fails NoSuchSource {
+  if not @health.is_empty() and not (0 <= number < @health.size) { fail NoSuchSource { number } }
+  if @is_retired(number) { return }
+  known: Health = @health.get(number) else @resets.get(number) else Health {}
+  @reset(number, Health { ..known, state: :retired })
+  @is_round_spoiled = true
+}
+
+internal fn Controls.reinstate(edit self, number: Int) {
+  if @is_retired(number) {
+    @reset(number, Health { ..@resets[number], state: :resting })
+  }
+}
+
 internal fn Controls.flush(edit self) {
   @is_flush_due = true
   @is_round_spoiled = true
 }
 
 internal fn Controls.take_orders(edit self) -> Orders {
+  resets = @resets_due.map(number => (number, @resets[number]))
+  @resets_due.clear()
   @is_round_spoiled = false
-  Orders { flush: replace(edit @is_flush_due, false) }
+  Orders { resets, flush: replace(edit @is_flush_due, false) }
+}
+
+// Ends a round. What it did to a source that's about to be reset doesn't count.
+internal fn Controls.report(edit self, take health: List<Health>) {
+  @health = health
+  for number in @resets_due {
+    if 0 <= number < @health.size { @health[number] = @resets[number] }
+  }
+}
+
+// The next run has a new driver, which has to be told of every retirement.
+internal fn Controls.end_run(edit self) {
+  @health.clear()
+  @resets.retain((_, health) => health.state is :retired)
+  @resets_due = Set.of(@resets.keys())
+}
+
+fn Controls.reset(edit self, number: Int, health: OffHealth) {
+  @resets[number] = health
+  @resets_due.add(number)
+  if 0 <= number < @health.size { @health[number] = health }
 }

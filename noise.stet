@@ -13,6 +13,7 @@ import ./controls { Controls, Orders }
 import ./driver { Driver, Health }
 import ./shares { Shares, Ticket }
 
+pub type NoSuchSource = driver.NoSuchSource
 pub type Reader = shares.Reader
 
 // Provide it with `Reserve.new(capacity)`. Readers on several cores can share one.
@@ -75,7 +76,7 @@ pub fn read(reader: Reader, count: Size, timeout: Duration) -> List<u8> fails Re
 }
 
 // However a run ends, even if its task is stopped, the pool no longer shows its sources.
-unique type Reporting {} cleanup Pool.clear_health()
+unique type Reporting {} cleanup Pool.end_run()
 
 // Drives the board and fills the pool, until its task is canceled. Then it turns the sources off.
 //
@@ -97,6 +98,7 @@ pub fn run(pause: Duration = 10ms) uses Pool, Board, tasks {
   var running = Driver.new()
   while tasks.yield_now() {
     orders = Pool.take_orders()
+    for (number, health) in orders.resets { running.reset(number, health) }
     if orders.flush { running.flush() }
     bytes = running.poll()
     Pool.deposit(bytes, running.health())

@@ -1,6 +1,7 @@
 import cores
 import sim
 import ./simulated { Cure, Defect, SimulatedBoard }
+import ./board { power_bit }
 
 // Both sources stick from the capture `start`.
 fn failing_board(start: Size, cure: Cure) -> SimulatedBoard {
@@ -530,8 +531,9 @@ test "a flush wakes the driver, which doesn't pause until the reserve is full ag
   })
 }
 
+type Control = retire(Int) | reinstate(Int) | flush
+
 // Wraps a board, and uses the pool's controls just before a capture, as another core might.
-type Control = flush
 type Operator { plan: List<(Size, Control)>, captures: Size = 0 }
 
 Operator is Board {
@@ -541,6 +543,8 @@ Operator is Board {
     for (at, control) in @plan {
       if at != @captures { continue }
       match control {
+        :retire(number) => Pool.retire(number) catch _ { panic("the plan has a bad number") }
+        :reinstate(number) => Pool.reinstate(number)
         :flush => _ = Pool.flush()
       }
     }
@@ -571,5 +575,109 @@ test "a flush discards the round that's under way, and the windows that it captu
     )
 
     expect bytes == expected
+  }
+}
+
+fn following_pair() -> SimulatedBoard {
+  var board = SimulatedBoard.new([50, 50], 1)
+  board.add_defect(Defect { source: 1, symptom: :following(0, 16) })
+  board
+}
+
+// What has been written to a source's control register.
+fn controls_of(source: Size) -> List<u32> {
+  Board.write_control.calls.filter(call => call.args.source == source).map(call => call.args.value)
+}
+
+test "the pool keeps its retirements from before the first run, and between runs" {
+  Pool.retire(5)
+  Pool.retire(1)
+  expect Pool.status() == Status { available: 0, sources: [], retired: [1, 5] }
+  for _ in 0..2 {
+    tasks.cancel_when(
+      () => {
+        expect read(1, 32, 1s).size == 32 and read(1, 1000, 1s).size == 1000
+        expect Pool.retire(each(2, 5, -1)) fails NoSuchSource { .. }
+        expect Pool.status().sources == [Health { state: :healthy }, Health { state: :retired }]
+      },
+      () => with Board = following_pair() {
+        run()
+        expect not controls_of(1).has(power_bit) and controls_of(0).has(power_bit)
+      },
+    )
+
+    expect Pool.status().retired == [1, 5]
+  }
+
+  Pool.reinstate(5)
+  expect Pool.status().retired == [1]
+}
+
+test "with no sources to check it against, the pool accepts any number" {
+  for number in [Int.max_value(), -1, 0, -1] { Pool.retire(number) }
+  Pool.reinstate(7)
+  expect Pool.status().retired == [-1, 0, Int.max_value()]
+  bytes = tasks.cancel_when(
+    () => read(1, 32, 1s),
+    () => with Board = SimulatedBoard.new([50, 50], 1) { run() },
+  )
+
+  expect bytes.size == 32
+}
+
+test "the status shows a control at once, and the bytes in the pool stay" {
+  while_driver_pauses(() => {
+    Pool.retire(1)
+    sources = [Health { state: :healthy }, Health { state: :retired }]
+    expect Pool.status() == Status { available: 256, sources, retired: [1] }
+    Pool.reinstate(0)
+    Pool.reinstate(1)
+    expect Pool.status().sources == [Health { state: :healthy }, Health { state: :resting }]
+    expect Pool.status().retired.is_empty()
+  })
+}
+
+test "a retired source keeps its count and last fault, even in a later run" {
+  failed = Health { failures: 1, last_fault: :correlated(0) }
+  with Board = following_pair() {
+    with Board = Operator { plan: [(4 * 64, :retire(1))] } { tasks.limit_waits(105ms, () => run()) }
+  }
+
+  is_reinstated = each(false, true)
+  if is_reinstated { Pool.reinstate(1) }
+  tasks.cancel_when(
+    () => {
+      _ = tasks.sleep(105ms)
+      state: driver.State = if is_reinstated { :healthy } else { :retired }
+      expect Pool.status().sources == [Health { state: :healthy }, Health { ..failed, state }]
+    },
+    () => with Board = SimulatedBoard.new([50, 50], 1) { run() },
+  )
+}
+
+// The pair first fails in round 3.
+test "a failure in the round that's under way doesn't count against a source that's retired" {
+  var plan: List<(Size, Control)> = [(3 * 64 + 1, :retire(1))]
+  if each(false, true) { plan.push((each(3 * 64 + 2, 4 * 64 + 2), :reinstate(1))) }
+  tasks.cancel_when(
+    () => for _ in 0..7 {
+      _ = tasks.sleep(9ms)
+      expect Pool.status().sources[1].failures == 0
+    },
+    () => with Board = following_pair() {
+      with Board = Operator { plan } { run() }
+      expect controls_of(0).count(value => value == power_bit) == 2
+    },
+  )
+}
+
+test "retiring and at once reinstating a source on the pool restarts it" {
+  with Board = SimulatedBoard.new([50, 50], 1) {
+    with Board = Operator { plan: [(500, :retire(0)), (500, :reinstate(0))] } {
+      tasks.limit_waits(305ms, () => run())
+    }
+
+    expect controls_of(0) == [0, power_bit, 0, power_bit, 0]
+    expect controls_of(1) == [0, power_bit, 0]
   }
 }

@@ -10,7 +10,6 @@ pub unique port type Reserve {
   peak_size: Size = 0,  // The most that `bytes` has held since it last gave memory back.
   capacity: Size,
   shares: Shares = Shares.new(),
-  health: List<Health> = [],
   controls: Controls = Controls.new(),
   low: Notify,  // Wakes the driver.
 
@@ -48,7 +47,8 @@ pub unique port type Reserve {
 
 // - `available`: the spare bytes, which a reader with no request waiting can have at once.
 // - `sources`: in the board's order, or empty if the driver isn't running.
-pub data Status { available: Size, sources: List<Health> }
+// - `retired`: the retired numbers in rising order, whether or not it's running.
+pub data Status { available: Size, sources: List<Health>, retired: List<Int> = [] }
 
 spec fn is_start_of(part: [u8], whole: [u8]) -> Bool {
   part.size <= whole.size and part == whole[..part.size]
@@ -85,7 +85,18 @@ pub fn Reserve.new(capacity: Size) -> Reserve uses tasks {
   Reserve { capacity, low: Notify.new() }
 }
 
-pub fn Reserve.status(self) -> Status { Status { available: @available(), sources: @health } }
+pub fn Reserve.status(self) -> Status {
+  Status { available: @available(), sources: @controls.health, retired: @controls.retired() }
+}
+
+// Takes a source out of use until it's reinstated, in this run of the driver and later ones. It
+// adds no more bytes, but those that are already here stay until a flush. While the status shows no
+// sources, any number is accepted.
+pub fn Reserve.retire(edit self, number: Int) fails NoSuchSource { @controls.retire(number) }
+
+// Has a retired source start as on a new driver, though it keeps its count of failures and its last
+// fault. Does nothing for any other number.
+pub fn Reserve.reinstate(edit self, number: Int) { @controls.reinstate(number) }
 
 // Discards all that was captured before now: the spare bytes, those dealt to waiting requests, the
 // windows in quarantine and any round that's under way. Returns how many spare and dealt bytes that
@@ -114,14 +125,14 @@ internal fn Reserve.deposit(edit self, bytes: [u8], take health: List<Health>) u
   claim @bytes.size == min(old @bytes.size + bytes.size, @shares.promised + @capacity)
   claim is_shared_out(old @shares, @shares, bytes.size)
 
-  @health = health
+  @controls.report(health)
   if @controls.is_round_spoiled { return }
   @bytes.extend(bytes)
   @peak_size = max(@peak_size, @bytes.size)
   @settle(bytes.size)
 }
 
-internal fn Reserve.clear_health(edit self) { @health.clear() }
+internal fn Reserve.end_run(edit self) { @controls.end_run() }
 
 // Takes `count` bytes if that many are spare, unless that would pass the reader's own requests.
 internal fn Reserve.take_available(edit self, reader: Reader, count: Size) -> List<u8>? uses tasks {
