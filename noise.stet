@@ -8,7 +8,7 @@ pub module
 part reserve
 
 import tasks { Notify }
-import ./board { Board }
+import ./board { Board, power_bit }
 import ./controls { Controls, Orders }
 import ./driver { Driver, Health }
 import ./shares { Shares, Ticket }
@@ -78,6 +78,20 @@ pub fn read(reader: Reader, count: Size, timeout: Duration) -> List<u8> fails Re
 // However a run ends, even if its task is stopped, the pool no longer shows its sources.
 unique type Reporting {} cleanup Pool.end_run()
 
+// The driver only hears of a retirement between rounds. This keeps the round that's under way from
+// ending that source's rest by switching it on.
+type Interlock {}
+
+Interlock is Board {
+  forward source_count, capture, read_status, read_data
+
+  fn write_control(self, source: Size, value: u32) {
+    if (value & power_bit) == 0 or not Pool.is_retired(source) {
+      Board.write_control(source, value)
+    }
+  }
+}
+
 // Drives the board and fills the pool, until its task is canceled. Then it turns the sources off.
 //
 // It polls without a break while bytes are wanted and coming. Otherwise it waits for `pause`
@@ -100,7 +114,7 @@ pub fn run(pause: Duration = 10ms) uses Pool, Board, tasks {
     orders = Pool.take_orders()
     for (number, health) in orders.resets { running.reset(number, health) }
     if orders.flush { running.flush() }
-    bytes = running.poll()
+    bytes = with Board = Interlock {} { running.poll() }
     Pool.deposit(bytes, running.health())
 
     // The round after a flush gives nothing, though bytes are still coming.

@@ -681,3 +681,15 @@ test "retiring and at once reinstating a source on the pool restarts it" {
     expect controls_of(1) == [0, power_bit, 0]
   }
 }
+
+// Source 1 rests in round 0, and in round 4 after it has failed.
+test "a source that's retired in the last round of its rest isn't switched on" {
+  (round, writes) = each((0, 0), (4, 1))
+  with Board = following_pair() {
+    with Board = Operator { plan: [(round * 64 + 63, :retire(1))] } {
+      tasks.limit_waits(305ms, () => run())
+    }
+
+    expect controls_of(1).count(value => value == power_bit) == writes
+  }
+}

@@ -115,6 +115,8 @@ pub fn Reserve.flush(edit self) -> Size uses tasks {
   discarded
 }
 
+internal fn Reserve.is_retired(self, number: Int) -> Bool { @controls.is_retired(number) }
+
 // Begins a round. The driver has to carry the orders out before it captures anything.
 internal fn Reserve.take_orders(edit self) -> Orders { @controls.take_orders() }
 
