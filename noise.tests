@@ -531,7 +531,8 @@ test "a flush wakes the driver, which doesn't pause until the reserve is full ag
   })
 }
 
-type Control = retire(Int) | reinstate(Int) | flush
+type Number = Int where 0 <= it < 2
+type Control = retire(Number) | reinstate(Number) | flush
 
 // Wraps a board, and uses the pool's controls just before a capture, as another core might.
 type Operator { plan: List<(Size, Control)>, captures: Size = 0 }
@@ -691,5 +692,90 @@ test "a source that's retired in the last round of its rest isn't switched on" {
     }
 
     expect controls_of(1).count(value => value == power_bit) == writes
+  }
+}
+
+// Plays the operator, while reader 1 waits for more than it can get until 200 ms.
+fn shut_out_and_reinstate() {
+  Pool.retire(0) catch _ { panic("the board has a source 0") }
+  _ = Pool.flush()
+  expect Pool.status().available == 0
+  expect read(2, 1, 250ms) fails :timed_out
+  expect Pool.status().available == 0 and not Pool.shares.has_waiting()
+  Pool.reinstate(0)
+  expect read(2, 32, 1s).size == 32
+}
+
+// The driver's rounds are 10 ms apart until bytes come. Then simulated time stands still, so the
+// operator counts them in dealt bytes.
+test "once I've retired the only source and flushed on another core, no byte is left or comes" {
+  (delay, dealt) = each((0ms, 0), (10ms, 0), (70ms, 0), (70ms, 1), (70ms, 2000))
+  simulate(only: [], () => {
+    sim.set_max_delay(0s)  // Or late pauses could put the first bytes after reader 1 has gone.
+    _ = tasks.cancel_when(
+      () => cores.map([true, false], is_reader => if is_reader {
+        expect read(1, 1 << 40, 200ms) fails :timed_out
+      } else {
+        _ = tasks.sleep(delay)
+        while Pool.shares.promised < dealt and tasks.yield_now() {}
+        shut_out_and_reinstate()
+      }),
+      () => with Board = SimulatedBoard.new([50], 1) { run() },
+    )
+  })
+}
+
+// What a reader who waits throughout has been dealt after these rounds. A polled driver follows the
+// plan, with each control at the end of its round.
+fn bytes_under(plan: [(Size, Control)], rounds: Size) -> List<u8> {
+  with Board = SimulatedBoard.new([50, 50], 1) {
+    var polled = Driver.new(), dealt = List<u8>()
+    for round in 0..rounds {
+      var bytes = polled.poll()
+      for (_, control) in plan.filter(((at, _)) => at / 64 == round) {
+        match control {
+          :retire(number) => {
+            if polled.health()[number].state is not :retired { bytes.clear() }
+            polled.retire(number) catch _ { panic("the plan has a bad number") }
+          }
+          :reinstate(number) => polled.reinstate(number)
+          :flush => {
+            polled.flush()
+            bytes.clear()
+            dealt.clear()
+          }
+        }
+      }
+
+      dealt.append(bytes)
+    }
+
+    dealt
+  }
+}
+
+type Captures = Int where 0 <= it <= 256
+
+test "controls in the middle of rounds give a reader just what they would on a polled driver" (
+  steps: [(Captures, Control); 6],
+) {
+  var plan = List<(Size, Control)>(), at = 5 * 64
+  for (gap, control) in steps {
+    at += gap
+    plan.push((at, control))
+  }
+
+  // The read ends with bytes that come after every control, so it can't be filled before one.
+  for number in 0..2 { plan.push((at, :reinstate(number))) }
+  expected = bytes_under(plan, rounds: at / 64 + 40)
+  with Pool = Reserve.new(0) {
+    bytes = tasks.cancel_when(
+      () => read(1, expected.size, 1s),
+      () => with Board = SimulatedBoard.new([50, 50], 1) {
+        with Board = Operator { plan } { run() }
+      },
+    )
+
+    expect bytes == expected
   }
 }
