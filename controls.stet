@@ -1,12 +1,8 @@
 // Keeps what an operator has told the pool, until the driver hears of it before its next round.
 // Meanwhile it shows the sources as they'll be then.
 
-import ./driver { Health, NoSuchSource }
+import ./driver { Health, NoSuchSource, Orders }
 import ./source { OffHealth }
-
-// What the driver has to do before its next round. Retiring and reinstating are both resets, so
-// only a source's latest one matters.
-internal data Orders { resets: List<(Int, OffHealth)>, flush: Bool }
 
 internal type Controls {
   // This is empty until a run's first round has ended.
@@ -14,10 +10,11 @@ internal type Controls {
 
   // The health that each number was given when it was last retired or reinstated.
   resets: Map<Int, OffHealth> = Map(),
-  resets_due: Set<Int> = Set(),
-  is_flush_due: Bool = false,
 
-  // The driver has yet to hear that some bits are shut out, so its round's bytes can't be used.
+  // What the driver has yet to hear.
+  pub readonly due: Orders = Orders {},
+
+  // Bits have been shut out since the driver's round began, so its bytes can't be used.
   pub readonly is_round_spoiled: Bool = false,
 }
 
@@ -46,22 +43,20 @@ internal fn Controls.reinstate(edit self, number: Int) {
 }
 
 internal fn Controls.flush(edit self) {
-  @is_flush_due = true
+  @due.flush = true
   @is_round_spoiled = true
 }
 
 internal fn Controls.take_orders(edit self) -> Orders {
-  resets = @resets_due.map(number => (number, @resets[number]))
-  @resets_due.clear()
   @is_round_spoiled = false
-  Orders { resets, flush: replace(edit @is_flush_due, false) }
+  replace(edit @due, Orders {})
 }
 
 // Ends a round. What it did to a source that's about to be reset doesn't count.
 internal fn Controls.report(edit self, take health: List<Health>) {
   @health = health
-  for number in @resets_due {
-    if 0 <= number < @health.size { @health[number] = @resets[number] }
+  for number in 0..@health.size {
+    if @due.resets.get(number) is some(given) { @health[number] = given }
   }
 }
 
@@ -69,11 +64,11 @@ internal fn Controls.report(edit self, take health: List<Health>) {
 internal fn Controls.end_run(edit self) {
   @health.clear()
   @resets.retain((_, health) => health.state is :retired)
-  @resets_due = Set.of(@resets.keys())
+  @due.resets = @resets
 }
 
 fn Controls.reset(edit self, number: Int, health: OffHealth) {
   @resets[number] = health
-  @resets_due.add(number)
+  @due.resets[number] = health
   if 0 <= number < @health.size { @health[number] = health }
 }

@@ -20,6 +20,10 @@ NoSuchSource is Shown {
   fn text(self) -> Text { "the board has no source {@number}" }
 }
 
+// What a pool's driver has to do before its next round. Retiring and reinstating are both resets,
+// so only a source's latest one matters.
+internal data Orders { resets: Map<Int, OffHealth> = Map(), flush: Bool = false }
+
 // It's unique because a copy would release the same quarantined windows again. Use one for each
 // board.
 pub unique type Driver { sources: List<Source> }
@@ -95,11 +99,13 @@ pub fn Driver.flush(edit self) {
   for edit source in @sources { source.flush() }
 }
 
-// Switches a source off, and gives it this health. Does nothing if the board lacks it.
-internal fn Driver.reset(edit self, number: Int, health: OffHealth) uses Board {
-  edit source = @sources.get(number) else return
-  if source.wants_power() { Board.write_control(number, 0) }
-  source.reset(health)
+// Carries out the orders, apart from those for numbers that the board lacks.
+internal fn Driver.obey(edit self, orders: Orders) uses Board {
+  for number in 0..@sources.size {
+    if orders.resets.get(number) is some(health) { @reset(number, health) }
+  }
+
+  if orders.flush { @flush() }
 }
 
 // Turns every source off, and discards what's in quarantine.
@@ -107,6 +113,12 @@ pub fn Driver.stop(take self) uses Board {
   claim switched_off(old @sources.size)
 
   for number in 0..@sources.size { Board.write_control(number, 0) }
+}
+
+// Switches a source off, and gives it this health.
+fn Driver.reset(edit self, number: Size, health: OffHealth) {
+  if @sources[number].wants_power() { Board.write_control(number, 0) }
+  @sources[number].reset(health)
 }
 
 // Each of the first `count` sources has been switched off, and none has been switched on.

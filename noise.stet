@@ -9,8 +9,8 @@ part reserve
 
 import tasks { Notify }
 import ./board { Board, power_bit }
-import ./controls { Controls, Orders }
-import ./driver { Driver, Health }
+import ./controls { Controls }
+import ./driver { Driver, Health, Orders }
 import ./shares { Shares, Ticket }
 
 pub type NoSuchSource = driver.NoSuchSource
@@ -112,8 +112,7 @@ pub fn run(pause: Duration = 10ms) uses Pool, Board, tasks {
   var running = Driver.new()
   while tasks.yield_now() {
     orders = Pool.take_orders()
-    for (number, health) in orders.resets { running.reset(number, health) }
-    if orders.flush { running.flush() }
+    running.obey(orders)
     bytes = with Board = Interlock {} { running.poll() }
     Pool.deposit(bytes, running.health())
 
