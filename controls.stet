@@ -17,6 +17,21 @@ internal type Controls {
   // Bits have been shut out since the driver's round began, so its bytes can't be used.
   pub readonly is_round_spoiled: Bool = false,
 }
+  // The driver is told just what the operator last said.
+  claim every number, given in @due.resets { @resets.get(number) == given }
+  claim every method except [take_orders, end_run] {
+    every number: Int {
+      if (old @due).resets.has(number) or @resets.get(number) != (old @resets).get(number) {
+        @due.resets.has(number)
+      }
+    }
+  }
+
+  claim every method except [retire, reinstate, reset] { keeps_retirements(old self, self) }
+
+internal spec fn keeps_retirements(before: Controls, after: Controls) -> Bool {
+  every number: Int { after.is_retired(number) == before.is_retired(number) }
+}
 
 internal fn Controls.new() -> Controls { Controls {} }
 
@@ -29,6 +44,17 @@ internal fn Controls.retired(self) -> List<Int> {
 }
 
 internal fn Controls.retire(edit self, number: Int) fails NoSuchSource {
+  claim fails == (old @health.size > 0 and not (0 <= number < old @health.size))
+  claim if fails or (old self).is_retired(number) {
+    identical(self, old self)
+  } else {
+    @is_retired(number) and @due.resets.has(number) and @is_round_spoiled
+  }
+
+  claim every other: Int {
+    other == number or @is_retired(other) == (old self).is_retired(other)
+  }
+
   if not @health.is_empty() and not (0 <= number < @health.size) { fail NoSuchSource { number } }
   if @is_retired(number) { return }
   known: Health = @health.get(number) else @resets.get(number) else Health {}
@@ -37,6 +63,11 @@ internal fn Controls.retire(edit self, number: Int) fails NoSuchSource {
 }
 
 internal fn Controls.reinstate(edit self, number: Int) {
+  claim if not (old self).is_retired(number) { identical(self, old self) }
+  claim every other: Int {
+    @is_retired(other) == (other != number and (old self).is_retired(other))
+  }
+
   if @is_retired(number) {
     @reset(number, Health { ..@resets[number], state: :resting })
   }
@@ -62,6 +93,8 @@ internal fn Controls.report(edit self, take health: List<Health>) {
 
 // The next run has a new driver, which has to be told of every retirement.
 internal fn Controls.end_run(edit self) {
+  claim every number: Int { @due.resets.has(number) == @is_retired(number) }
+
   @health.clear()
   @resets.retain((_, health) => health.state is :retired)
   @due.resets = @resets

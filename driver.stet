@@ -6,7 +6,7 @@ pub module
 import ./board { Board, power_bit, ready_bit }
 import ./extract { extract }
 import ./screening { is_clean, screen }
-import ./source { OffHealth, Source, has_moved_on, is_reset }
+import ./source { OffHealth, Source, has_moved_on, is_flushed, is_reset }
 import ./window { Reading, Window, remember, window_words }
 
 pub type Fault = screening.Fault
@@ -65,6 +65,11 @@ pub fn Driver.poll(edit self) -> List<u8> uses Board {
       and value == if source.wants_power() { power_bit } else { 0 }
   }
 
+  // A retired source is never switched on.
+  claim every Board.write_control(number, _) returned _ {
+    (old @sources).get(number) is some(source) and source.health.state is not :retired
+  }
+
   readings = read_round(@sources)
   had_power = @sources.map(source => source.wants_power())
   bytes = judge(edit @sources, readings)
@@ -83,6 +88,19 @@ pub fn Driver.health(self) -> List<Health> { @sources.map(source => source.healt
 // Switches a source off until it's reinstated, and discards its window in quarantine. Does nothing
 // if it's already retired.
 pub fn Driver.retire(edit self, number: Int) fails NoSuchSource uses Board {
+  claim fails == not (0 <= number < old @sources.size)
+  claim keeps_others(old @sources, @sources, number)
+  claim if (old @sources).get(number) is some(was) {
+    if was.health.state is :retired {
+      @sources[number] == was
+    } else {
+      is_reset(was, @sources[number], Health { ..was.health, state: :retired })
+        and if was.wants_power() { Board.write_control(number, 0) called }
+    }
+  }
+
+  claim every Board.write_control(written, value) returned _ { written == number and value == 0 }
+
   health = @sources.get(number)?.health else fail NoSuchSource { number }
   if health.state is not :retired { @reset(number, Health { ..health, state: :retired }) }
 }
@@ -90,18 +108,54 @@ pub fn Driver.retire(edit self, number: Int) fails NoSuchSource uses Board {
 // Has a retired source start as on a new driver, though it keeps its count of failures and its last
 // fault. Does nothing for any other number.
 pub fn Driver.reinstate(edit self, number: Int) {
+  claim keeps_others(old @sources, @sources, number)
+  claim if (old @sources).get(number) is some(was) {
+    if was.health.state is :retired {
+      is_reset(was, @sources[number], Health { ..was.health, state: :resting })
+    } else {
+      @sources[number] == was
+    }
+  }
+
   edit source = @sources.get(number) else return
   if source.health.state is :retired { source.reset(Health { ..source.health, state: :resting }) }
 }
 
 // Discards the windows in quarantine, so that no later poll returns a bit captured before now.
 pub fn Driver.flush(edit self) {
+  claim @sources.size == old @sources.size
+  claim every number, source in @sources { is_flushed((old @sources)[number], source) }
+
   for edit source in @sources { source.flush() }
 }
 
 // Carries out the orders, apart from those for numbers that the board lacks.
 internal fn Driver.obey(edit self, orders: Orders) uses Board {
+  claim @sources.size == old @sources.size
+  claim every number, source in @sources {
+    was = (old @sources)[number]
+    match orders.resets.get(number) {
+      some(health) => is_reset(was, source, health)
+        and if was.wants_power() { Board.write_control(number, 0) called }
+      none => if orders.flush { is_flushed(was, source) } else { source == was }
+    }
+  }
+
+  claim every Board.write_control(number, value) returned _ {
+    orders.resets.has(number) and value == 0
+  }
+
   for number in 0..@sources.size {
+    invariant @sources.size == old @sources.size
+    invariant every i, source in @sources {
+      was = (old @sources)[i]
+      if i < number and orders.resets.get(i) is some(health) {
+        is_reset(was, source, health) and if was.wants_power() { Board.write_control(i, 0) called }
+      } else {
+        source == was
+      }
+    }
+
     if orders.resets.get(number) is some(health) { @reset(number, health) }
   }
 
@@ -119,6 +173,11 @@ pub fn Driver.stop(take self) uses Board {
 fn Driver.reset(edit self, number: Size, health: OffHealth) {
   if @sources[number].wants_power() { Board.write_control(number, 0) }
   @sources[number].reset(health)
+}
+
+spec fn keeps_others(before: [Source], after: [Source], number: Int) -> Bool {
+  before.size == after.size
+    and every other, source in after { other == number or source == before[other] }
 }
 
 // Each of the first `count` sources has been switched off, and none has been switched on.

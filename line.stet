@@ -102,8 +102,22 @@ fn Line.grant_first(edit self, share: Size) -> (Size, Ticket?) {
 
 // Returns how many bytes its requests had been granted, and leaves them with none.
 fn Line.take_back(edit self) -> Size {
+  proved require @granted() <= max_size
+
+  claim result == (old self).granted() and @granted() == 0 and @turn == old @turn
+  claim @requests.size == old @requests.size
+  claim every ticket: Ticket { @has(ticket) == (old self).has(ticket) }
+
   var granted = 0
-  for at in 0..@requests.size { granted += replace(edit @requests[at].granted, 0) }
+  for at in 0..@requests.size {
+    invariant granted >= 0 and granted + @granted() == (old self).granted()
+    invariant @requests.size == old @requests.size
+    invariant every i in 0..@requests.size { @requests[i].ticket == (old @requests)[i].ticket }
+    invariant every i in 0..at { @requests[i].granted == 0 }
+
+    granted += replace(edit @requests[at].granted, 0)
+  }
+
   granted
 }
 

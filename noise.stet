@@ -104,6 +104,18 @@ pub fn run(pause: Duration = 10ms) uses Pool, Board, tasks {
       and Pool.deposit.calls.size + 1 == Driver.poll.calls.size
   }
 
+  // Each round begins by taking the pool's orders and carrying them out, and its bytes are
+  // deposited before any more are taken.
+  claim before Driver.poll(_) {
+    last Pool.take_orders returned orders
+      and last Driver.obey(_, obeyed) returned _
+      and identical(obeyed, orders)
+      and Driver.obey.calls.size == Driver.poll.calls.size + 1
+      and Pool.take_orders.calls.size == Driver.poll.calls.size + 1
+  }
+
+  claim before Pool.deposit(_, _) { Pool.take_orders.calls.size == Driver.poll.calls.size }
+
   // It ends by turning the sources off.
   claim Driver.stop called
   claim before Driver.poll(_) { Driver.stop never called }

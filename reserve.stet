@@ -25,12 +25,25 @@ pub unique port type Reserve {
   // The bytes that have been promised to requests are really here.
   claim @shares.promised <= @bytes.size
 
+  // What's set aside for a request is all that it asked for. Only a flush sets bytes aside, and
+  // nothing changes them.
+  claim every ticket, kept in @set_aside { kept.size == ticket.count and @shares.is_closed(ticket) }
+  claim every method except [flush, put_aside] {
+    every ticket, kept in @set_aside { (old @set_aside).get(ticket) == kept }
+  }
+
+  // A round stays spoiled, and a flush stays due, until the driver takes its orders.
+  claim every method except [take_orders] {
+    (if old @controls.is_round_spoiled { @controls.is_round_spoiled })
+      and if old @controls.due.flush { @controls.due.flush }
+  }
+
   claim every method {
     if (old self).is_settled() { @is_settled() }
   }
 
   // A request that has to wait can't lock the spare bytes up.
-  claim every method except [take_available, hand_out, settle] {
+  claim every method except [take_available, hand_out, settle, flush] {
     if (old self).is_settled() {
       @available() >= (old self).available() or shares.fills_a_request(old @shares, @shares)
     }
@@ -42,8 +55,8 @@ pub unique port type Reserve {
   }
 
   // A closed ticket stays closed, and only collecting or withdrawing a request ends it.
-  claim every method { shares.keeps_closed(old @shares, @shares) }
-  claim every method except [finish, collect, withdraw] { shares.keeps_open(old @shares, @shares) }
+  claim every method { keeps_closed(old self, self) }
+  claim every method except [finish, collect, withdraw] { keeps_open(old self, self) }
 
 // - `available`: the spare bytes, which a reader with no request waiting can have at once.
 // - `sources`: in the board's order, or empty if the driver isn't running.
@@ -71,6 +84,35 @@ spec fn is_shared_out(before: Shares, after: Shares, fresh: Int) -> Bool {
   }
 }
 
+spec fn Reserve.is_open(self, ticket: Ticket) -> Bool {
+  @shares.is_open(ticket) or @set_aside.has(ticket)
+}
+
+spec fn Reserve.is_closed(self, ticket: Ticket) -> Bool {
+  @shares.is_closed(ticket) and not @set_aside.has(ticket)
+}
+
+spec fn keeps_closed(before: Reserve, after: Reserve) -> Bool {
+  every ticket: Ticket {
+    if before.is_closed(ticket) { after.is_closed(ticket) }
+  }
+}
+
+spec fn keeps_open(before: Reserve, after: Reserve) -> Bool {
+  every ticket: Ticket {
+    (if before.is_open(ticket) { after.is_open(ticket) })
+      and if before.is_filled(ticket) { after.is_filled(ticket) }
+  }
+}
+
+// The bytes have left the reserve. They're those that were set aside for the ticket, if any were.
+spec fn hands_over(before: Reserve, after: Reserve, ticket: Ticket, bytes: [u8]) -> Bool {
+  bytes.size == ticket.count and match before.set_aside.get(ticket) {
+    some(kept) => bytes == kept and after.bytes == before.bytes
+    none => before.bytes == after.bytes + bytes
+  }
+}
+
 spec fn keeps_others_filled(before: Reserve, after: Reserve, ticket: Ticket) -> Bool {
   every other: Ticket {
     if other != ticket and before.is_filled(other) { after.is_filled(other) }
@@ -92,7 +134,12 @@ pub fn Reserve.status(self) -> Status {
 // Takes a source out of use until it's reinstated, in this run of the driver and later ones. It
 // adds no more bytes, but those that are already here stay until a flush. While the status shows no
 // sources, any number is accepted.
-pub fn Reserve.retire(edit self, number: Int) fails NoSuchSource { @controls.retire(number) }
+pub fn Reserve.retire(edit self, number: Int) fails NoSuchSource {
+  claim if succeeds { @is_retired(number) }
+  claim if @is_retired(number) and not (old self).is_retired(number) { @controls.is_round_spoiled }
+
+  @controls.retire(number)
+}
 
 // Has a retired source start as on a new driver, though it keeps its count of failures and its last
 // fault. Does nothing for any other number.
@@ -102,8 +149,18 @@ pub fn Reserve.reinstate(edit self, number: Int) { @controls.reinstate(number) }
 // windows in quarantine and any round that's under way. Returns how many spare and dealt bytes that
 // was. Waiting requests go on waiting, and one that was already filled keeps its bytes.
 pub fn Reserve.flush(edit self) -> Size uses tasks {
-  for ticket in @shares.filled_tickets() {
-    @set_aside[ticket] = @collect(ticket) else panic("a filled request can be collected")
+  // All that's left is what was set aside for the requests that were already filled.
+  claim @bytes.is_empty() and @shares.promised == 0
+  claim every ticket: Ticket { @set_aside.has(ticket) == (old self).is_filled(ticket) }
+  claim @controls.is_round_spoiled and @controls.due.flush
+  claim result == (old self).available() + (old @shares).dealt()
+
+  while @shares.any_filled() is some(ticket) {
+    invariant keeps_open(old self, self) and keeps_closed(old self, self)
+    invariant every other: Ticket { @is_filled(other) == (old self).is_filled(other) }
+    invariant @available() == (old self).available() and @shares.dealt() == (old @shares).dealt()
+
+    @put_aside(ticket)
   }
 
   discarded = @bytes.size
@@ -118,14 +175,22 @@ pub fn Reserve.flush(edit self) -> Size uses tasks {
 internal fn Reserve.is_retired(self, number: Int) -> Bool { @controls.is_retired(number) }
 
 // Begins a round. The driver has to carry the orders out before it captures anything.
-internal fn Reserve.take_orders(edit self) -> Orders { @controls.take_orders() }
+internal fn Reserve.take_orders(edit self) -> Orders {
+  claim identical(result, old @controls.due)
+
+  @controls.take_orders()
+}
 
 // Adds a round's output, unless a control has spoiled it. Whatever is neither wanted nor has room
 // is discarded.
 internal fn Reserve.deposit(edit self, bytes: [u8], take health: List<Health>) uses tasks {
   claim is_start_of(@bytes, old @bytes + bytes)
-  claim @bytes.size == min(old @bytes.size + bytes.size, @shares.promised + @capacity)
-  claim is_shared_out(old @shares, @shares, bytes.size)
+  claim if old @controls.is_round_spoiled {
+    @bytes == old @bytes and identical(@shares, old @shares)
+  } else {
+    @bytes.size == min(old @bytes.size + bytes.size, @shares.promised + @capacity)
+      and is_shared_out(old @shares, @shares, bytes.size)
+  }
 
   @controls.report(health)
   if @controls.is_round_spoiled { return }
@@ -155,7 +220,7 @@ internal fn Reserve.request(edit self, reader: Reader, count: Size) -> Ticket us
   }
 
   // The ticket is a new one.
-  claim not (old @shares).is_open(result) and not (old @shares).is_closed(result)
+  claim not (old self).is_open(result) and not (old self).is_closed(result)
 
   ticket = @shares.request(reader, count)
 
@@ -178,17 +243,17 @@ internal fn Reserve.is_filled(self, ticket: Ticket) -> Bool {
 // pool, or another core could spend the spare bytes on a read that's about to be refused.
 internal fn Reserve.finish(edit self, ticket: Ticket) -> List<u8>? uses tasks {
   claim (result is not none) == (old self).is_filled(ticket)
-  claim if result is some(bytes) { old @bytes == @bytes + bytes and bytes.size == ticket.count }
+  claim if result is some(bytes) { hands_over(old self, self, ticket, bytes) }
   claim if result is none {
     @bytes.size == min(old @bytes.size, @shares.promised + @capacity)
   }
 
   // The request is over either way, and is only collected once.
-  claim if (old @shares).is_open(ticket) { @shares.is_closed(ticket) }
-  claim if result is not none { not (old @shares).is_closed(ticket) }
+  claim if (old self).is_open(ticket) { @is_closed(ticket) }
+  claim if result is not none { not (old self).is_closed(ticket) }
   claim keeps_others_filled(old self, self, ticket)
   claim every other: Ticket {
-    if other != ticket and (old @shares).is_open(other) { @shares.is_open(other) }
+    if other != ticket and (old self).is_open(other) { @is_open(other) }
   }
 
   bytes = @collect(ticket)
@@ -199,13 +264,14 @@ internal fn Reserve.finish(edit self, ticket: Ticket) -> List<u8>? uses tasks {
 // Takes a request's bytes if it has been filled, and closes it.
 fn Reserve.collect(edit self, ticket: Ticket) -> List<u8>? uses tasks {
   claim (result is not none) == (old self).is_filled(ticket)
-  claim old @bytes == @bytes + (result else [])
-  claim if result is some(bytes) { bytes.size == ticket.count }
+  claim if result is some(bytes) {
+    hands_over(old self, self, ticket, bytes)
+  } else {
+    @bytes == old @bytes
+  }
 
   // A ticket is only collected once.
-  claim if result is not none {
-    @shares.is_closed(ticket) and not (old @shares).is_closed(ticket)
-  }
+  claim if result is not none { @is_closed(ticket) and not (old self).is_closed(ticket) }
 
   claim keeps_others_filled(old self, self, ticket)
 
@@ -217,7 +283,7 @@ fn Reserve.collect(edit self, ticket: Ticket) -> List<u8>? uses tasks {
 // Closes a request, and passes what it was promised to the others, unless it was set aside. Does
 // nothing if it's closed.
 internal fn Reserve.withdraw(edit self, ticket: Ticket) uses tasks {
-  claim if (old @shares).is_open(ticket) { @shares.is_closed(ticket) }
+  claim if (old self).is_open(ticket) { @is_closed(ticket) }
   claim keeps_others_filled(old self, self, ticket)
   claim @bytes.size == min(old @bytes.size, @shares.promised + @capacity)
 
@@ -251,6 +317,19 @@ fn Reserve.hand_out(edit self, count: Size) -> List<u8> {
   @release_memory()
   if @is_low() { @low.wake_all() }
   bytes
+}
+
+// Moves a filled request's bytes to where no other read can get them.
+fn Reserve.put_aside(edit self, ticket: Ticket) {
+  proved require @shares.is_filled(ticket)
+
+  claim @set_aside.get(ticket) is some(kept) and old @bytes == @bytes + kept
+  claim every other: Ticket {
+    other == ticket or @set_aside.get(other) == (old @set_aside).get(other)
+  }
+
+  @shares.close(ticket)
+  @set_aside[ticket] = @bytes.split_off(@bytes.size - ticket.count)
 }
 
 // Deals the bytes that have just come, or been given up, to whoever is waiting. Then completes the

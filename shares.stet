@@ -93,6 +93,9 @@ pub spec fn keeps_open(before: Shares, after: Shares) -> Bool {
   }
 }
 
+// The bytes that have been granted to requests which are still waiting.
+pub spec fn Shares.dealt(self) -> Int { @lines.values().sum(line => line.granted()) }
+
 pub spec fn fills_a_request(before: Shares, after: Shares) -> Bool {
   any ticket: Ticket { after.is_filled(ticket) and not before.is_filled(ticket) }
 }
@@ -119,7 +122,14 @@ pub fn Shares.has_line(self, reader: Reader) -> Bool { @lines.has(reader) }
 
 pub fn Shares.is_filled(self, ticket: Ticket) -> Bool { @filled.has(ticket) }
 
-pub fn Shares.filled_tickets(self) -> List<Ticket> { @filled.keys() }
+pub fn Shares.any_filled(self) -> Ticket? {
+  claim if result is some(ticket) { @is_filled(ticket) } else { @promised == @dealt() }
+  claim if result is none {
+    every ticket: Ticket { not @is_filled(ticket) }
+  }
+
+  if @filled.is_empty() { none } else { @filled.key_at(@filled.size - 1) }
+}
 
 // Adds a request behind the reader's others.
 pub fn Shares.request(edit self, reader: Reader, count: Size) -> Ticket {
@@ -184,6 +194,7 @@ pub fn Shares.close(edit self, ticket: Ticket) {
 
   claim @promised <= old @promised
   claim if (old self).is_filled(ticket) { @promised == old @promised - ticket.count }
+  claim if (old self).is_filled(ticket) { @dealt() == (old self).dealt() }
   claim if @has_waiting() { (old self).has_waiting() }
 
   if @filled.swap_remove(ticket) {
@@ -203,7 +214,18 @@ pub fn Shares.close(edit self, ticket: Ticket) {
 
 // Takes back what the waiting requests have been granted. They keep their places.
 pub fn Shares.take_back(edit self) {
-  for _, edit line in @lines { @promised -= line.take_back() }
+  claim @promised == old @promised - (old self).dealt() and identical(@filled, old @filled)
+  claim keeps_places(old self, self) and @has_waiting() == (old self).has_waiting()
+
+  var dealt = 0
+  for _, edit line in @lines {
+    invariant 0 <= dealt <= @promised
+    invariant dealt + @lines.values().sum(each => each.granted()) == (old self).dealt()
+
+    dealt += line.take_back()
+  }
+
+  @promised -= dealt
   @changed = @lines.keys()
 }
 
