@@ -146,7 +146,6 @@ internal fn Driver.obey(edit self, orders: Orders) uses Board {
   }
 
   for number in 0..@sources.size {
-    invariant @sources.size == old @sources.size
     invariant every i, source in @sources {
       was = (old @sources)[i]
       if i < number and orders.resets.get(i) is some(health) {

@@ -111,8 +111,6 @@ fn Line.take_back(edit self) -> Size {
   var granted = 0
   for at in 0..@requests.size {
     invariant granted >= 0 and granted + @granted() == (old self).granted()
-    invariant @requests.size == old @requests.size
-    invariant every i in 0..@requests.size { @requests[i].ticket == (old @requests)[i].ticket }
     invariant every i in 0..at { @requests[i].granted == 0 }
 
     granted += replace(edit @requests[at].granted, 0)
