@@ -23,8 +23,11 @@ fn troubled_board() -> SimulatedBoard {
     cure: :restart,
   })
 
+  // Then source 3 follows source 2 again, and no restart helps.
+  board.add_defect(Defect { source: 3, symptom: :following(2, 3), start: captures_per_second / 2 })
+
   // Later, the rest die for good.
-  for source in [0, 2, 3] {
+  for source in [0, 2] {
     board.add_defect(Defect { source, symptom: :silent, start: captures_per_second })
   }
 
@@ -65,6 +68,13 @@ fn tell_story() {
   wait_for(status => status.sources.count(health => health.state is :healthy) == 3)
   show("A restart has cured three")
   draw(2, "Bo", 2000)
+
+  wait_for(status => status.sources[3].failures >= 3)
+  show("Sources 2 and 3 keep failing together")
+  Pool.retire(3) catch e { Console.print("  {e}") }
+  Console.print("  The operator retires source 3, and flushes {Pool.flush()} bytes")
+  wait_for(status => status.sources[2].state is :healthy)
+  show("Without its follower, source 2 has recovered")
 
   wait_for(status => status.sources.all(health => health.state is not :healthy))
   show("The board has died")
