@@ -25,7 +25,7 @@
 - Four windows in a row have to pass before a source is healthy, and the first three are discarded.
 - A failure also discards the source's window that was still in quarantine. Bytes that are already in the reserve stay there.
 - A failed source is off for 1 round, and twice as long after each further failure, up to 256 rounds. That goes back to 1 after 256 healthy rounds in a row. The driver never gives up on a source that isn't retired.
-- While the reserve is full, or no bytes are coming, there's a round every `pause` (10 ms by default). Output that has no room is discarded.
+- While the reserve is full, or no bytes are coming, there's a round every `pause` (10 ms by default). Output that has no room is discarded. There's no pause after the empty round that follows a flush, if a source is healthy and bytes are wanted.
 - A fair share is equal bytes for each waiting reader, however many requests each has made.
 - A reader's own requests are filled in the order in which they were made.
 - The reserve's spare bytes only go to a request that they complete, whether or not a source is healthy. One that has to wait has none of them set aside, and the status goes on showing them as available.
@@ -33,11 +33,11 @@
 - A read with any timeout above zero waits. One with `0s` holds nobody up.
 - New bytes are dealt equally among the waiting readers, and so are those of a request that gives up. They only go to the reserve once nobody waits, as far as there's room. What was dealt to a request stays with it until it's filled or gives up, or I flush.
 - After those bytes are dealt, or a request gives up, a reader's oldest waiting request is filled if the spare bytes cover what it still lacks. If several could be, the one made first is, and this repeats until none can be.
-- A request that's filled but never collected, because a panic stopped its reader, counts as giving up. All its bytes are dealt to those who wait, unless it was filled before a flush, when they are discarded.
+- A request that's filled but never collected, because a panic stopped its reader, counts as giving up. All its bytes are dealt to those who wait, unless it was filled before a flush, in which case they're discarded.
 - Stopping the driver doesn't fail the reads that are waiting, since it can be run again.
 - If a panic stops the driver's task, the status shows no sources, but they stay powered until a driver is next started.
 - Retiring, reinstating and flushing never wait for the driver, and the status shows them at once.
-- A retired source is switched off before the next round, and its window in quarantine is discarded. Its count of failures and last fault don't change, even if it fails in the round that's under way. Retiring it again does nothing.
+- A retired source is switched off before the next round, and its window in quarantine is discarded. Its count of failures and last fault don't change, even if it fails in the round that's under way. Retiring it again does nothing, and doesn't cost a round.
 - Later rounds treat a retired source as a resting one, so what it gave before is still searched for copies. Its bytes that are already in the pool stay there.
 - A round that's under way when I retire a source or flush gives no bytes at all. It still counts as a test of the other sources.
 - A reinstated source rests for one round, starts, and has its whole probation. Its rests begin again at one round, and it keeps its count and last fault. Reinstating a number that isn't retired does nothing.
@@ -45,4 +45,4 @@
 - A flush discards the spare bytes, those dealt to waiting requests and the windows in quarantine. The pool returns how many bytes the first two came to. It's no failure and no restart, and the tests remember what they saw.
 - After a flush, waiting requests keep their places and deadlines, and need their whole count again. One that was already filled keeps its bytes.
 - The pool keeps its retirements from one run to the next, and lists them in rising order. A source that's retired before a run is never switched on.
-- Retiring a number that isn't on the board is refused, and changes nothing. While the status shows no sources, which lasts until a run's first round has ended, the pool accepts any number, even a negative one. One that the board lacks stays listed, and has no effect.
+- Retiring a number that isn't on the board is refused, even if it's listed, and changes nothing. While the status shows no sources, which lasts until a run's first round has ended, the pool accepts any number, even a negative one. One that the board lacks stays listed, and has no effect.

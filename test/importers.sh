@@ -36,8 +36,40 @@ expect_lines() {
   printf '%s\n' "$@" | diff - printed
 }
 
-# README.md's example.
-sed -n '/^```stet$/,/^```$/ { /^```/!p; }' "$package/README.md" | expect_lines 'got 32 bytes'
+# Prints README.md's example with this number.
+example() {
+  awk -v wanted="$1" '/^```$/ { on = 0 } on; /^```stet$/ { on = ++seen == wanted }' \
+    "$package/README.md"
+}
+
+example 1 | expect_lines 'got 32 bytes'
+
+# An operator who uses README.md's functions on a pair that keeps failing.
+{
+  example 1 | grep '^import'
+  example 2
+  cat <<'END'
+
+fn operate() {
+  while Pool.status().available == 0 and tasks.sleep(1ms) is :woke { break_up_pairs() }
+  Console.print("retired {Pool.status().retired}")
+  distrust(2)
+  distrust(0)
+  _ = noise.read(1, 1, 20ms) catch e { Console.print("{e}") }
+  Pool.reinstate(0)
+  Console.print("got {noise.read(1, 32, forever).size} bytes")
+}
+
+fn main() {
+  var hardware = SimulatedBoard.new([50, 50], seed: 1)
+  hardware.add_defect(Defect { source: 1, symptom: :following(0, 16) })
+  with Pool = Reserve.new(256) {
+    tasks.cancel_when(operate, () => with Board = copy hardware { noise.run(pause: 1ms) })
+  }
+}
+END
+} | expect_lines 'retired [1]' 'nothing was retired: the board has no source 2' \
+  'discarded 256 bytes' 'not enough random bytes were ready in time' 'got 32 bytes'
 
 # A driver that's polled, with no pool.
 expect_lines '7 polls: 0 bytes, [healthy, healthy]' 'the eighth: 846 bytes' <<'END'
