@@ -1,7 +1,7 @@
 # Notes
 
 ## Open questions about the spec
-- Should a retired source keep its count of failures and last fault when the driver stops and runs again? Every other source's start afresh with each run. For now it keeps them, since they "don't change while it's retired", and so does one that's reinstated between runs.
+- Should a read with `fail_in_outage` be refused in an outage even if the spare bytes could complete it? The ticket says that a read made during an outage fails at once, but rule 7 says that I'm not refused then, and the ticket doesn't name that rule. For now rule 7 wins, and the read gets its bytes.
 
 ## Rules that must always hold
 1. I never get a bit from a window that failed a test, or that hasn't been tested yet.
@@ -15,6 +15,8 @@
 9. I can use the whole package from my own program just as README.md says, granting it tasks and nothing more.
 10. Once I've retired a source, it adds no byte until it's reinstated and passes probation, whatever happens on another core.
 11. Once I've flushed, no read that wasn't yet filled gets a bit that was captured before, whatever happens on another core.
+12. With `fail_in_outage`, I'm never left waiting through an outage, even one that begins on another core just as I start to wait.
+13. Reads without `fail_in_outage` take no notice of an outage, and are no slower for the option.
 
 ## Other rules
 - Every source is compared with every other, and both sources of a correlated pair fail, even if one is plainly later.
@@ -34,7 +36,11 @@
 - New bytes are dealt equally among the waiting readers, and so are those of a request that gives up. They only go to the reserve once nobody waits, as far as there's room. What was dealt to a request stays with it until it's filled or gives up, or I flush.
 - After those bytes are dealt, or a request gives up, a reader's oldest waiting request is filled if the spare bytes cover what it still lacks. If several could be, the one made first is, and this repeats until none can be.
 - A request that's filled but never collected, because a panic stopped its reader, counts as giving up. All its bytes are dealt to those who wait, unless it was filled before a flush, in which case they're discarded.
-- Stopping the driver doesn't fail the reads that are waiting, since it can be run again.
+- An outage is any time when the pool's status shows no healthy source. That includes a run's first rounds, and when no driver is running. A flush isn't one. While any source is healthy, `fail_in_outage` changes nothing.
+- A read with `fail_in_outage` that's made during an outage fails at once with `:no_healthy_source`, whatever its timeout, unless it can have its bytes at once. In a canceled task, it fails as canceled instead.
+- One that's waiting when an outage begins fails then, whether the last healthy source fails or is retired, or the driver stops, even by a panic. What was dealt to it passes on, as when a read times out.
+- As at a timeout, one that has been filled by the time its task next runs gets its bytes, even if they came from another that gave up in the same outage.
+- Stopping the driver doesn't fail the other reads that are waiting, since it can be run again.
 - If a panic stops the driver's task, the status shows no sources, but they stay powered until a driver is next started.
 - Retiring, reinstating and flushing never wait for the driver, and the status shows them at once.
 - A retired source is switched off before the next round, and its window in quarantine is discarded. Its count of failures and last fault don't change, even if it fails in the round that's under way. Retiring it again does nothing, and doesn't cost a round.
@@ -45,4 +51,5 @@
 - A flush discards the spare bytes, those dealt to waiting requests and the windows in quarantine. The pool returns how many bytes the first two came to. It's no failure and no restart, and the tests remember what they saw.
 - After a flush, waiting requests keep their places and deadlines, and need their whole count again. One that was already filled keeps its bytes.
 - The pool keeps its retirements from one run to the next, and lists them in rising order. A source that's retired before a run is never switched on.
+- A retired source keeps its count of failures and last fault from one run to the next, even if it's reinstated between them. Every other source's start afresh with each run.
 - Retiring a number that isn't on the board is refused, even if it's listed, and changes nothing. While the status shows no sources, which lasts until a run's first round has ended, the pool accepts any number, even a negative one. One that the board lacks stays listed, and has no effect.
