@@ -20,13 +20,14 @@ pub type Reader = shares.Reader
 pub locked port Pool = Reserve
 
 // Why a read gave no bytes. `canceled` includes a deadline of the caller's task.
-pub type ReadError = timed_out | canceled
+pub type ReadError = timed_out | canceled | no_healthy_source
 
 ReadError is Shown {
   fn text(self) -> Text {
     match self {
       :timed_out => "not enough random bytes were ready in time"
       :canceled => "the wait for random bytes was canceled"
+      :no_healthy_source => "no noise source is healthy"
     }
   }
 }
@@ -38,8 +39,16 @@ unique type Waiting { ticket: Ticket } cleanup Pool.withdraw(ticket)
 // them, or the reader already has a request waiting, it waits for up to `timeout`, which may be
 // `0s` or `forever`. Waiting readers get equal shares of the driver's output, and each one's
 // requests are filled in order.
-pub fn read(reader: Reader, count: Size, timeout: Duration) -> List<u8> fails ReadError
-    uses Pool, tasks {
+//
+// With `fail_in_outage`, it fails with `:no_healthy_source` rather than wait while the status shows
+// no healthy source. That includes a run's first rounds, so leave it off for a program's first
+// read.
+pub fn read(
+  reader: Reader,
+  count: Size,
+  timeout: Duration,
+  fail_in_outage: Bool = false,
+) -> List<u8> fails ReadError uses Pool, tasks {
   // The result is what the reserve handed out for a request of this size.
   claim if succeeds {
     (last Pool.take_available(asker, asked) returned some(bytes)
@@ -65,8 +74,12 @@ pub fn read(reader: Reader, count: Size, timeout: Duration) -> List<u8> fails Re
   // One that can wait doesn't time out without making a request.
   claim if fails :timed_out and timeout > 0s { Pool.request called }
 
+  // This is asked first, or the read could be refused though another core had just made its bytes
+  // spare, before the outage began.
+  gives_up = fail_in_outage and Pool.is_in_outage()
   if Pool.take_available(reader, count) is some(bytes) { return bytes }
   if tasks.is_canceled() { fail :canceled }
+  if gives_up { fail :no_healthy_source }
   if timeout <= 0s { fail :timed_out }
 
   waiting = Waiting { ticket: Pool.request(reader, count) }

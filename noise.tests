@@ -779,3 +779,71 @@ test "controls in the middle of rounds give a reader just what they would on a p
     expect bytes == expected
   }
 }
+
+fn read_unless_outage(reader: Reader, count: Size, timeout: Duration = 1h) -> List<u8> {
+  read(reader, count, timeout, fail_in_outage: true)
+}
+
+fn wait_for_healthy(source: Size) {
+  while Pool.status().sources.get(source)?.state is not some(:healthy) { _ = tasks.sleep(1ms) }
+}
+
+// Simulated time stands still while bytes are wanted and coming, so this can't sleep.
+fn wait_until_dealt(count: Size) {
+  while Pool.shares.promised < count and tasks.yield_now() {}
+}
+
+test "with no driver, a read that fails in an outage does so at once"
+    with Pool = Reserve.new(4096) {
+  start = Clock.monotonic()
+  expect read_unless_outage(1, 32, each(forever, 0s)) fails :no_healthy_source
+  expect tasks.limit_waits(0s, () => read_unless_outage(1, 32)) fails :canceled
+  expect Clock.monotonic() == start and Pool.request.calls.is_empty()
+  expect read(1, 32, 50ms) fails :timed_out
+  expect Clock.monotonic() - start == 50ms
+  expect "{ReadError.no_healthy_source}" == "no noise source is healthy"
+}
+
+test "a run's first rounds are an outage" {
+  tasks.cancel_when(
+    () => {
+      _ = tasks.sleep(5ms)
+      while Pool.status().sources[0].state is not :healthy {
+        expect read_unless_outage(1, 32) fails :no_healthy_source
+        _ = tasks.sleep(10ms)
+      }
+
+      expect read_unless_outage(1, 32, 0s) fails :timed_out
+      expect read_unless_outage(1, 32).size == 32
+    },
+    () => with Board = SimulatedBoard.new([50], 1) { run() },
+  )
+}
+
+test "an outage doesn't refuse a read that the spare bytes complete" with Pool = Reserve.new(4096) {
+  after_failure(() => {
+    expect read_unless_outage(1, 4097) fails :no_healthy_source
+    expect read_unless_outage(1, 4096, each(0s, 1h)).size == 4096
+    expect read_unless_outage(1, 1) fails :no_healthy_source
+    expect read_unless_outage(1, 0).is_empty()
+  })
+}
+
+test "neither one failed source nor a flush is an outage" with Pool = Reserve.new(4096) {
+  var board = SimulatedBoard.new([50, 50], 1)
+  board.add_defect(Defect { source: 1, symptom: :stuck(false) })
+  tasks.cancel_when(
+    () => {
+      wait_for_healthy(0)
+      expect read_unless_outage(1, 10_000).size == 10_000
+      _ = tasks.all(
+        () => expect read_unless_outage(1, 1_000_000).size == 1_000_000,
+        () => {
+          wait_until_dealt(10_000)
+          expect Pool.flush() >= 10_000
+        },
+      )
+    },
+    () => with Board = copy board { run() },
+  )
+}

@@ -174,6 +174,10 @@ pub fn Reserve.flush(edit self) -> Size uses tasks {
 
 internal fn Reserve.is_retired(self, number: Int) -> Bool { @controls.is_retired(number) }
 
+internal fn Reserve.is_in_outage(self) -> Bool {
+  not @controls.health.any(health => health.state is :healthy)
+}
+
 // Begins a round. The driver has to carry the orders out before it captures anything.
 internal fn Reserve.take_orders(edit self) -> Orders {
   claim identical(result, old @controls.due)
