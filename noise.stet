@@ -83,9 +83,14 @@ pub fn read(
   if timeout <= 0s { fail :timed_out }
 
   waiting = Waiting { ticket: Pool.request(reader, count) }
-  _ = Pool.filled_signal(waiting.ticket).wait_until(timeout, () => Pool.is_filled(waiting.ticket))
+  if fail_in_outage { Pool.watch_for_outage(waiting.ticket) }
+  ended_early = Pool.signal(waiting.ticket).wait_until(timeout, () => {
+    Pool.is_filled(waiting.ticket) or (fail_in_outage and not Pool.is_watching(waiting.ticket))
+  })
+
   if Pool.finish(waiting.ticket) is some(bytes) { return bytes }
-  fail if tasks.is_canceled() { :canceled } else { :timed_out }
+  if tasks.is_canceled() { fail :canceled }
+  fail if ended_early { :no_healthy_source } else { :timed_out }
 }
 
 // However a run ends, even if its task is stopped, the pool no longer shows its sources.

@@ -484,16 +484,21 @@ test "in an outage, the spare bytes only go to reads that return them" (
   })
 }
 
-// Runs `work` once the only source has given 5,447 bytes and failed for good.
-fn after_failure(work: fn()) {
+// Its only source gives 5,447 bytes, and then fails for good.
+fn dying_board() -> SimulatedBoard {
   var board = SimulatedBoard.new([50], 1)
   board.add_defect(Defect { source: 0, symptom: :stuck(false), start: 1280 })
+  board
+}
+
+// Runs `work` once that source has failed.
+fn after_failure(work: fn()) {
   tasks.cancel_when(
     () => {
       while Pool.status().sources.all(health => health.failures == 0) { _ = tasks.sleep(5ms) }
       work()
     },
-    () => with Board = copy board { run() },
+    () => with Board = dying_board() { run() },
   )
 }
 
@@ -846,4 +851,113 @@ test "neither one failed source nor a flush is an outage" with Pool = Reserve.ne
     },
     () => with Board = copy board { run() },
   )
+}
+
+test "a waiting read fails when the last healthy source does, and leaves its bytes" {
+  with Pool = Reserve.new(4096) {
+    tasks.cancel_when(
+      () => {
+        wait_for_healthy(0)
+        expect read_unless_outage(1, 10_000) fails :no_healthy_source
+        expect Pool.status().sources == [Health { failures: 1, last_fault: :stuck }]
+        expect Pool.status().available == 4096
+      },
+      () => with Board = dying_board() { run() },
+    )
+  }
+}
+
+test "what was dealt to a read that fails in an outage passes to one that waits it out" {
+  with Pool = Reserve.new(4096) {
+    _ = tasks.all(
+      () => expect read(2, 5000, 1h).size == 5000,
+      () => {
+        _ = tasks.sleep(1ms)
+        tasks.cancel_when(
+          () => {
+            wait_for_healthy(0)
+            expect read_unless_outage(1, 10_000) fails :no_healthy_source
+          },
+          () => with Board = dying_board() { run() },
+        )
+      },
+    )
+
+    expect Pool.request.calls.size == 2 and Pool.status().available == 447
+  }
+}
+
+// Waits for more than it can get, and returns when an outage ended that.
+fn time_of_outage(reader: Reader) -> MonotonicTime {
+  expect read_unless_outage(reader, 1 << 40) fails :no_healthy_source
+  Clock.monotonic()
+}
+
+// Plays the operator, while reader 1 waits. Returns when it retired the second source.
+fn retire_both() -> MonotonicTime {
+  wait_until_dealt(1)
+  Pool.retire(0) catch _ { panic("the board has a source 0") }
+  wait_until_dealt(Pool.shares.promised + 1)
+  expect Pool.shares.has_line(1)
+  Pool.retire(1) catch _ { panic("the board has a source 1") }
+  Clock.monotonic()
+}
+
+test "a waiting read fails when I retire the last healthy source on another core" {
+  simulate(only: [], () => with Pool = Reserve.new(4096) {
+    sim.set_max_delay(0s)  // Or the reader could be woken late.
+    tasks.cancel_when(
+      () => {
+        wait_for_healthy(1)
+        ends = cores.map([true, false], is_reader => {
+          if is_reader { time_of_outage(1) } else { retire_both() }
+        })
+
+        expect ends[0] == ends[1]
+        Pool.reinstate(0)
+        wait_for_healthy(0)
+        expect read_unless_outage(1, 10_000).size == 10_000
+      },
+      () => with Board = SimulatedBoard.new([50, 50], 1) { run() },
+    )
+  })
+}
+
+// Runs the driver until it has dealt some bytes, and returns when it stopped.
+fn run_briefly(panics: Bool) -> MonotonicTime {
+  tasks.isolated(
+    () => tasks.cancel_when(
+      () => {
+        wait_for_healthy(0)
+        _ = tasks.sleep(5ms)
+        wait_until_dealt(1)
+        if panics { panic("a bug in the driver's program") }
+      },
+      () => with Board = SimulatedBoard.new([50], 1) { run() },
+    )
+  ) catch tasks.StopReport(_) {}
+
+  Clock.monotonic()
+}
+
+test "when the driver stops, even by a panic, only the reads that fail in an outage do" {
+  panics = each(false, true)
+  sim.allow_panics(Int(panics))
+  with Pool = Reserve.new(4096) {
+    (stopped, failed, _) = tasks.all(
+      () => run_briefly(panics),
+      () => {
+        wait_for_healthy(0)
+        time_of_outage(1)
+      },
+      () => {
+        wait_for_healthy(0)
+        start = Clock.monotonic()
+        expect read(2, 1 << 40, 1h) fails :timed_out
+        expect Clock.monotonic() - start == 1h
+      },
+    )
+
+    expect failed == stopped and Pool.request.calls.size == 2
+  }
 }

@@ -18,6 +18,9 @@ pub unique port type Reserve {
 
   // Each read has its own signal, so that filling one doesn't wake a whole crowd.
   signals: Map<Ticket, Notify> = Map(),
+
+  // The requests that give up in an outage, and haven't met one yet.
+  watchers: Set<Ticket> = Set(),
 }
   // Nothing else adds, changes or reorders a byte.
   claim every method except [deposit] { is_start_of(@bytes, old @bytes) }
@@ -134,11 +137,12 @@ pub fn Reserve.status(self) -> Status {
 // Takes a source out of use until it's reinstated, in this run of the driver and later ones. It
 // adds no more bytes, but those that are already here stay until a flush. While the status shows no
 // sources, any number is accepted.
-pub fn Reserve.retire(edit self, number: Int) fails NoSuchSource {
+pub fn Reserve.retire(edit self, number: Int) fails NoSuchSource uses tasks {
   claim if succeeds { @is_retired(number) }
   claim if @is_retired(number) and not (old self).is_retired(number) { @controls.is_round_spoiled }
 
   @controls.retire(number)
+  @announce_any_outage()
 }
 
 // Has a retired source start as on a new driver, though it keeps its count of failures and its last
@@ -197,13 +201,17 @@ internal fn Reserve.deposit(edit self, bytes: [u8], take health: List<Health>) u
   }
 
   @controls.report(health)
+  @announce_any_outage()
   if @controls.is_round_spoiled { return }
   @bytes.extend(bytes)
   @peak_size = max(@peak_size, @bytes.size)
   @settle(bytes.size)
 }
 
-internal fn Reserve.end_run(edit self) { @controls.end_run() }
+internal fn Reserve.end_run(edit self) uses tasks {
+  @controls.end_run()
+  @announce_any_outage()
+}
 
 // Takes `count` bytes if that many are spare, unless that would pass the reader's own requests.
 internal fn Reserve.take_available(edit self, reader: Reader, count: Size) -> List<u8>? uses tasks {
@@ -292,6 +300,7 @@ internal fn Reserve.withdraw(edit self, ticket: Ticket) uses tasks {
   claim @bytes.size == min(old @bytes.size, @shares.promised + @capacity)
 
   _ = @signals.swap_remove(ticket)
+  _ = @watchers.swap_remove(ticket)
   _ = @set_aside.swap_remove(ticket)
   spare = @available()
   @shares.close(ticket)
@@ -307,9 +316,27 @@ internal fn Reserve.is_low(self) -> Bool { @shares.has_waiting() or 2 * @availab
 
 internal fn Reserve.low_signal(self) -> Notify { @low }
 
-// The signal is woken when the request is filled, and kept until it's withdrawn.
-internal fn Reserve.filled_signal(edit self, ticket: Ticket) -> Notify uses tasks {
+// The signal is woken when the request is filled, or meets an outage that it's watching for. It's
+// kept until the request is withdrawn.
+internal fn Reserve.signal(edit self, ticket: Ticket) -> Notify uses tasks {
   @signals.get_or_insert(ticket, Notify.new())
+}
+
+// The watch ends at the first outage, which another core may already have begun.
+internal fn Reserve.watch_for_outage(edit self, ticket: Ticket) {
+  if not @is_in_outage() { @watchers.add(ticket) }
+}
+
+internal fn Reserve.is_watching(self, ticket: Ticket) -> Bool { @watchers.has(ticket) }
+
+// If there's an outage, ends every watch and wakes just those reads.
+fn Reserve.announce_any_outage(edit self) {
+  if @watchers.is_empty() or not @is_in_outage() { return }
+  for ticket in replace(edit @watchers, Set()) { @wake(ticket) }
+}
+
+fn Reserve.wake(self, ticket: Ticket) {
+  if @signals.get(ticket) is some(signal) { signal.wake_all() }
 }
 
 fn Reserve.available(self) -> Size { @bytes.size - @shares.promised }
@@ -351,9 +378,7 @@ fn Reserve.settle(edit self, fresh: Size) {
   var filled = @shares.deal(fresh)
   spec dealt = @shares
   filled.append(@shares.top_up(@available()))
-  for ticket in filled {
-    if @signals.get(ticket) is some(signal) { signal.wake_all() }
-  }
+  for ticket in filled { @wake(ticket) }
 
   surplus = @available() - @capacity
   if surplus > 0 {
