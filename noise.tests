@@ -961,3 +961,115 @@ test "when the driver stops, even by a panic, only the reads that fail in an out
     expect failed == stopped and Pool.request.calls.size == 2
   }
 }
+
+const sound: List<Health> = [Health { state: :healthy }]
+
+type Cause = failure | failure_after_flush | retirement | stop
+
+// The pool has to show one source.
+fn begin_outage(cause: Cause) {
+  if cause is :failure_after_flush { _ = Pool.flush() }
+  match cause {
+    :failure | :failure_after_flush => Pool.deposit([], [Health {}])
+    :retirement => Pool.retire(0) catch _ { panic("the pool shows a source 0") }
+    :stop => Pool.end_run()
+  }
+}
+
+test "an outage that begins on another core just as reads start to wait leaves none waiting" {
+  cause = each(Cause.all)
+  Pool.deposit([], sound)
+  simulate(only: [], () => {
+    start = Clock.monotonic()
+    _ = cores.map([0, 1, 2], core => if core == 0 {
+      begin_outage(cause)
+    } else {
+      expect read_unless_outage(core, 32) fails :no_healthy_source
+    })
+
+    expect Clock.monotonic() - start < 1m
+  })
+}
+
+test "a read isn't refused if its bytes come on another core just before an outage" {
+  Pool.deposit([], sound)
+  simulate(only: [], () => {
+    _ = cores.map([true, false], is_reader => if is_reader {
+      expect read_unless_outage(1, 3) == [1, 2, 3]
+    } else {
+      Pool.deposit([1, 2, 3], sound)
+      begin_outage(:failure)
+    })
+  })
+}
+
+test "an outage that's over at once doesn't pass for a timeout" {
+  Pool.deposit([], sound)
+  simulate(only: [], () => {
+    _ = cores.map([true, false], is_reader => if is_reader {
+      expect read_unless_outage(1, 32) fails :no_healthy_source
+    } else {
+      _ = tasks.sleep(1m)
+      begin_outage(:failure)
+      Pool.deposit([], sound)
+    })
+  })
+}
+
+test "short of an outage, a read that would fail in one times out or is canceled as any other" {
+  Pool.deposit([], sound)
+  start = Clock.monotonic()
+  expect read_unless_outage(1, 32, 50ms) fails :timed_out
+  expect tasks.limit_waits(50ms, () => read_unless_outage(1, 32)) fails :canceled
+  expect Clock.monotonic() - start == 100ms and Pool.watchers.is_empty()
+}
+
+test "a waiting read that's canceled as an outage begins fails as canceled" {
+  Pool.deposit([], sound)
+  tasks.cancel_when(
+    () => {
+      _ = tasks.sleep(1s)
+      begin_outage(:stop)
+    },
+    () => expect read_unless_outage(1, 32) fails :canceled,
+  )
+}
+
+test "of two reads that meet an outage, the second may be filled by what the first gives up" {
+  Pool.deposit([], sound)
+  simulate(only: [], () => {
+    replies = cores.map([0, 1, 2], core => {
+      if core > 0 {
+        return read_unless_outage(core, 10) catch :no_healthy_source { [] }
+      }
+
+      _ = tasks.sleep(1m)
+      Pool.deposit(zeros(12), sound)
+      begin_outage(:failure)
+      []
+    })
+
+    expect replies.map(bytes => bytes.size).sorted() == [0, 0, 10]
+    expect Pool.status().available == 2
+  })
+}
+
+test "an outage doesn't wake the reads that wait it out" {
+  cause = each(Cause.all)
+  Pool.deposit([], sound)
+  tasks.cancel_when(
+    () => {
+      expect read_unless_outage(0, 32) fails :no_healthy_source
+      _ = tasks.sleep(1s)
+
+      // Each request was looked at as it started to wait, and only one again.
+      expect Pool.is_filled.calls.size == Pool.request.calls.size + 1
+    },
+    () => tasks.each_index(11, task => if task < 10 {
+      expect read(1 + task, 32, forever) fails :canceled
+    } else {
+      _ = tasks.sleep(1s)
+      begin_outage(cause)
+    }),
+  )
+}

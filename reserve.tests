@@ -110,8 +110,28 @@ test "the reserve gives its memory back, however its requests end" (
 
 // A slow model of the rules in NOTES.md. It deals single bytes round a queue of readers, and looks
 // through every request for one that the spare bytes complete.
-type Wish { reader: Int, count: Int, granted: Int = 0, is_open: Bool = true, is_old: Bool = false }
-type Model { capacity: Int, spare: Int = 0, wishes: List<Wish> = [], queue: List<Int> = [] }
+type Wish {
+  reader: Int,
+  count: Int,
+  granted: Int = 0,
+  is_open: Bool = true,
+  is_old: Bool = false,
+  fail_in_outage: Bool,
+  has_met_outage: Bool,
+}
+
+type Model {
+  capacity: Int,
+  spare: Int = 0,
+  wishes: List<Wish> = [],
+  queue: List<Int> = [],
+  is_outage: Bool = true,
+}
+
+fn Model.show(edit self, is_healthy: Bool) {
+  @is_outage = not is_healthy
+  for edit wish in @wishes { wish.has_met_outage = wish.has_met_outage or not is_healthy }
+}
 
 fn Model.oldest_waiting(self, reader: Int) -> Int? {
   @wishes.find_where(wish => wish.reader == reader and wish.is_open and wish.granted < wish.count)
@@ -123,9 +143,9 @@ fn Model.read_now(edit self, reader: Int, count: Int) -> Bool {
   true
 }
 
-fn Model.request(edit self, reader: Int, count: Int) {
+fn Model.request(edit self, reader: Int, count: Int, fail_in_outage: Bool) {
   granted = if @read_now(reader, count) { count } else { 0 }
-  @wishes.push(Wish { reader, count, granted })
+  @wishes.push(Wish { reader, count, granted, fail_in_outage, has_met_outage: @is_outage })
   if granted == 0 { @queue.push_unique(reader) }
 }
 
@@ -196,12 +216,13 @@ type Small = Int where 0 <= it <= 6
 type Large = Int where 1 <= it <= 50
 
 type Event =
-  | deposit(Amount)
-  | read_now(Member, Small)
-  | request(Member, Large)
+  | deposit(Amount, Bool)          // It says whether a source is healthy.
+  | read_now(Member, Small, Bool)  // These two say whether to fail in an outage.
+  | request(Member, Large, Bool)
   | finish(u8)
   | withdraw(u8)
   | flush
+  | end_run
 
 test "the pool agrees with a slow model about who gets the spare bytes and the new ones" (
   events: List<Event>,
@@ -211,18 +232,24 @@ test "the pool agrees with a slow model about who gets the spare bytes and the n
   model.add(30)
   for event in events {
     match event {
-      :deposit(count) => {
-        Pool.deposit(counting(0, count), [])
+      :deposit(count, is_healthy) => {
+        second = Health { state: if is_healthy { :healthy } else { :on_probation } }
+        Pool.deposit(counting(0, count), [Health {}, second])
+        model.show(is_healthy)
         model.add(count)
       }
-      :read_now(reader, count) => if model.read_now(reader, count) {
-        expect read(reader, count, 0s).size == count
+      :read_now(reader, count, fail_in_outage) => if model.read_now(reader, count) {
+        expect read(reader, count, 0s, fail_in_outage).size == count
+      } else if fail_in_outage and model.is_outage {
+        expect read(reader, count, 0s, fail_in_outage) fails :no_healthy_source
       } else {
-        expect read(reader, count, 0s) fails :timed_out
+        expect read(reader, count, 0s, fail_in_outage) fails :timed_out
       }
-      :request(reader, count) => {
-        tickets.push(Pool.request(reader, count))
-        model.request(reader, count)
+      :request(reader, count, fail_in_outage) => {
+        ticket = Pool.request(reader, count)
+        if fail_in_outage { Pool.watch_for_outage(ticket) }
+        tickets.push(ticket)
+        model.request(reader, count, fail_in_outage)
       }
       :finish(choice) => if not tickets.is_empty() {
         at = Int(choice) % tickets.size
@@ -237,11 +264,20 @@ test "the pool agrees with a slow model about who gets the spare bytes and the n
         expect Pool.flush() == model.flush()
         _ = Pool.take_orders()
       }
+      :end_run => {
+        Pool.end_run()
+        model.show(is_healthy: false)
+      }
     }
 
     expect Pool.status().available == model.spare
     expect tickets.map(ticket => Pool.is_filled(ticket))
       == model.wishes.map(wish => wish.granted == wish.count)
+    for at, wish in model.wishes {
+      if wish.is_open {
+        expect Pool.is_watching(tickets[at]) == (wish.fail_in_outage and not wish.has_met_outage)
+      }
+    }
   }
 }
 
