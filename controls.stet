@@ -43,6 +43,10 @@ internal fn Controls.retired(self) -> List<Int> {
   @resets.keys().filter(number => @is_retired(number)).sorted()
 }
 
+internal fn Controls.is_in_outage(self) -> Bool {
+  not @health.any(health => health.state is :healthy)
+}
+
 internal fn Controls.retire(edit self, number: Int) fails NoSuchSource {
   claim fails == (old @health.size > 0 and not (0 <= number < old @health.size))
   claim if fails or (old self).is_retired(number) {

@@ -74,6 +74,25 @@ pub fn read(
   // One that can wait doesn't time out without making a request.
   claim if fails :timed_out and timeout > 0s { Pool.request called }
 
+  // Only a read that asked to fail in an outage takes any notice of one, and it only fails so if
+  // the pool has said that it met one.
+  claim if not fail_in_outage {
+    Pool.is_in_outage never called
+      and Pool.watch_for_outage never called
+      and Pool.is_watching never called
+  }
+
+  claim if fails :no_healthy_source {
+    Pool.is_in_outage returned true or Pool.is_watching returned false
+  }
+
+  // It makes no request if it's made in an outage, and otherwise has the pool watch for one.
+  claim if fail_in_outage { Pool.is_in_outage called }
+  claim if Pool.is_in_outage returned true { Pool.request never called and not fails :timed_out }
+  claim before Pool.signal(ticket) {
+    if fail_in_outage { Pool.watch_for_outage(ticket) called }
+  }
+
   // This is asked first, or the read could be refused though another core had just made its bytes
   // spare, before the outage began.
   gives_up = fail_in_outage and Pool.is_in_outage()
@@ -84,13 +103,14 @@ pub fn read(
 
   waiting = Waiting { ticket: Pool.request(reader, count) }
   if fail_in_outage { Pool.watch_for_outage(waiting.ticket) }
-  ended_early = Pool.signal(waiting.ticket).wait_until(timeout, () => {
+  _ = Pool.signal(waiting.ticket).wait_until(timeout, () => {
     Pool.is_filled(waiting.ticket) or (fail_in_outage and not Pool.is_watching(waiting.ticket))
   })
 
+  met_outage = fail_in_outage and not Pool.is_watching(waiting.ticket)
   if Pool.finish(waiting.ticket) is some(bytes) { return bytes }
   if tasks.is_canceled() { fail :canceled }
-  fail if ended_early { :no_healthy_source } else { :timed_out }
+  fail if met_outage { :no_healthy_source } else { :timed_out }
 }
 
 // However a run ends, even if its task is stopped, the pool no longer shows its sources.

@@ -61,6 +61,16 @@ pub unique port type Reserve {
   claim every method { keeps_closed(old self, self) }
   claim every method except [finish, collect, withdraw] { keeps_open(old self, self) }
 
+  // No request is left watching for an outage that has begun.
+  claim every method {
+    if (old self).has_announced() { @has_announced() }
+  }
+
+  // Short of an outage, a watch lasts as long as its request.
+  claim every method except [finish, withdraw] {
+    @is_in_outage() or every ticket in old @watchers { @is_watching(ticket) }
+  }
+
 // - `available`: the spare bytes, which a reader with no request waiting can have at once.
 // - `sources`: in the board's order, or empty if the driver isn't running.
 // - `retired`: the retired numbers in rising order, whether or not it's running.
@@ -75,6 +85,8 @@ spec fn Reserve.is_settled(self) -> Bool {
   spare = @bytes.size - @shares.promised
   spare <= @capacity and @shares.can_complete_none(spare)
 }
+
+spec fn Reserve.has_announced(self) -> Bool { not @is_in_outage() or @watchers.is_empty() }
 
 // The `fresh` bytes were dealt fairly, all of them unless nobody wanted more. Any others only went
 // to requests that they completed.
@@ -122,10 +134,15 @@ spec fn keeps_others_filled(before: Reserve, after: Reserve, ticket: Ticket) -> 
   }
 }
 
+spec fn keeps_other_watches(before: Reserve, after: Reserve, ticket: Ticket) -> Bool {
+  after.is_in_outage()
+    or every other in before.watchers { other == ticket or after.is_watching(other) }
+}
+
 // Makes an empty reserve, which keeps up to `capacity` bytes that nobody has asked for yet. A
 // request may be larger than that.
 pub fn Reserve.new(capacity: Size) -> Reserve uses tasks {
-  claim result.bytes.is_empty() and result.is_settled()
+  claim result.bytes.is_empty() and result.is_settled() and result.has_announced()
 
   Reserve { capacity, low: Notify.new() }
 }
@@ -147,7 +164,10 @@ pub fn Reserve.retire(edit self, number: Int) fails NoSuchSource uses tasks {
 
 // Has a retired source start as on a new driver, though it keeps its count of failures and its last
 // fault. Does nothing for any other number.
-pub fn Reserve.reinstate(edit self, number: Int) { @controls.reinstate(number) }
+pub fn Reserve.reinstate(edit self, number: Int) uses tasks {
+  @controls.reinstate(number)
+  @announce_any_outage()
+}
 
 // Discards all that was captured before now: the spare bytes, those dealt to waiting requests, the
 // windows in quarantine and any round that's under way. Returns how many spare and dealt bytes that
@@ -158,6 +178,7 @@ pub fn Reserve.flush(edit self) -> Size uses tasks {
   claim every ticket: Ticket { @set_aside.has(ticket) == (old self).is_filled(ticket) }
   claim @controls.is_round_spoiled and @controls.due.flush
   claim result == (old self).available() + (old @shares).dealt()
+  claim @is_in_outage() == (old self).is_in_outage()
 
   while @shares.any_filled() is some(ticket) {
     invariant keeps_open(old self, self) and keeps_closed(old self, self)
@@ -179,7 +200,9 @@ pub fn Reserve.flush(edit self) -> Size uses tasks {
 internal fn Reserve.is_retired(self, number: Int) -> Bool { @controls.is_retired(number) }
 
 internal fn Reserve.is_in_outage(self) -> Bool {
-  not @controls.health.any(health => health.state is :healthy)
+  claim result == every health in @status().sources { health.state is not :healthy }
+
+  @controls.is_in_outage()
 }
 
 // Begins a round. The driver has to carry the orders out before it captures anything.
@@ -263,7 +286,7 @@ internal fn Reserve.finish(edit self, ticket: Ticket) -> List<u8>? uses tasks {
   // The request is over either way, and is only collected once.
   claim if (old self).is_open(ticket) { @is_closed(ticket) }
   claim if result is not none { not (old self).is_closed(ticket) }
-  claim keeps_others_filled(old self, self, ticket)
+  claim keeps_others_filled(old self, self, ticket) and keeps_other_watches(old self, self, ticket)
   claim every other: Ticket {
     if other != ticket and (old self).is_open(other) { @is_open(other) }
   }
@@ -296,7 +319,7 @@ fn Reserve.collect(edit self, ticket: Ticket) -> List<u8>? uses tasks {
 // nothing if it's closed.
 internal fn Reserve.withdraw(edit self, ticket: Ticket) uses tasks {
   claim if (old self).is_open(ticket) { @is_closed(ticket) }
-  claim keeps_others_filled(old self, self, ticket)
+  claim keeps_others_filled(old self, self, ticket) and keeps_other_watches(old self, self, ticket)
   claim @bytes.size == min(old @bytes.size, @shares.promised + @capacity)
 
   _ = @signals.swap_remove(ticket)
@@ -324,14 +347,17 @@ internal fn Reserve.signal(edit self, ticket: Ticket) -> Notify uses tasks {
 
 // The watch ends at the first outage, which another core may already have begun.
 internal fn Reserve.watch_for_outage(edit self, ticket: Ticket) {
-  if not @is_in_outage() { @watchers.add(ticket) }
+  claim @is_watching(ticket) or @is_in_outage()
+
+  if not @controls.is_in_outage() { @watchers.add(ticket) }
 }
 
 internal fn Reserve.is_watching(self, ticket: Ticket) -> Bool { @watchers.has(ticket) }
 
-// If there's an outage, ends every watch and wakes just those reads.
+// If there's an outage, ends every watch and wakes just those reads. It follows each change to the
+// sources that the status shows.
 fn Reserve.announce_any_outage(edit self) {
-  if @watchers.is_empty() or not @is_in_outage() { return }
+  if @watchers.is_empty() or not @controls.is_in_outage() { return }
   for ticket in replace(edit @watchers, Set()) { @wake(ticket) }
 }
 
