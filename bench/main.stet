@@ -34,8 +34,13 @@ fn time_driver(sources: Size) {
 }
 
 // Returns how many bytes came.
-fn draw(reader: noise.Reader, count: Size, timeout: Duration = forever) -> Int {
-  bytes = noise.read(reader, count, timeout) catch _ { return 0 }
+fn draw(
+  reader: noise.Reader,
+  count: Size,
+  timeout: Duration = forever,
+  fail_in_outage: Bool = false,
+) -> Int {
+  bytes = noise.read(reader, count, timeout, fail_in_outage) catch _ { return 0 }
   bytes.size
 }
 
@@ -74,11 +79,25 @@ fn time_outage() {
   })
 }
 
+// The driver stops after 1 s, when each reader has been dealt some bytes.
+fn time_start_of_outage() {
+  _ = tasks.all(
+    () => {
+      _ = draw(0, capacity + 1)
+      time("20,000 who fail in an outage after 1 s", () => {
+        tasks.map_index(20_000, i => draw(i, 1 << 40, fail_in_outage: true)).sum()
+      })
+    },
+    () => tasks.limit_waits(1s, () => with Board = fair_board(4) { noise.run() }),
+  )
+}
+
 fn main() {
   for sources in [1, 4, 8, 64] { time_driver(sources) }
   with Pool = Reserve.new(capacity) {
     tasks.cancel_when(time_readers, () => with Board = fair_board(4) { noise.run() })
     tasks.cancel_when(wait_for_reserve, () => with Board = fair_board(4) { noise.run() })
     time_outage()
+    time_start_of_outage()
   }
 }
