@@ -44,10 +44,13 @@ example() {
 
 example 1 | expect_lines 'got 32 bytes'
 
-# An operator who uses README.md's functions on a pair that keeps failing.
+# An operator who uses README.md's functions on a pair that keeps failing, and then a server that
+# uses them before its only source is healthy, while it is, and as it's retired. They share a
+# program, since each build is slow.
 {
   example 1 | grep '^import'
   example 2
+  example 3
   cat <<'END'
 
 fn operate() {
@@ -60,16 +63,36 @@ fn operate() {
   Console.print("got {noise.read(1, 32, forever).size} bytes")
 }
 
+fn serve_until_retired() {
+  serve(1, 32)
+  start_serving()
+  _ = tasks.all(
+    () => serve(1, 1 << 40),
+    () => {
+      _ = tasks.sleep(20ms)
+      Pool.retire(0)
+    },
+  )
+}
+
 fn main() {
   var hardware = SimulatedBoard.new([50, 50], seed: 1)
   hardware.add_defect(Defect { source: 1, symptom: :following(0, 16) })
   with Pool = Reserve.new(256) {
     tasks.cancel_when(operate, () => with Board = copy hardware { noise.run(pause: 1ms) })
   }
+
+  with Pool = Reserve.new(256) {
+    tasks.cancel_when(serve_until_retired, () => {
+      with Board = SimulatedBoard.new([50], seed: 1) { noise.run(pause: 1ms) }
+    })
+  }
 }
 END
 } | expect_lines 'retired [1]' 'nothing was retired: the board has no source 2' \
-  'discarded 256 bytes' 'not enough random bytes were ready in time' 'got 32 bytes'
+  'discarded 256 bytes' 'not enough random bytes were ready in time' 'got 32 bytes' \
+  'out of service: no noise source is healthy' 'sent 10000 bytes' \
+  'out of service: no noise source is healthy'
 
 # A driver that's polled, with no pool.
 expect_lines '7 polls: 0 bytes, [healthy, healthy]' 'the eighth: 846 bytes' <<'END'
