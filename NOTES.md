@@ -32,7 +32,7 @@
 - A reader's own requests are filled in the order in which they were made.
 - The reserve's spare bytes only go to a request that they complete, whether or not a source is healthy. One that has to wait has none of them set aside, and the status goes on showing them as available.
 - A reader with no request waiting gets its bytes at once if that many are spare, even while others wait, and even with a timeout of `0s`. A read of 0 bytes always succeeds.
-- A read with any timeout above zero waits. One with `0s` holds nobody up.
+- A read with any timeout above zero waits, unless it fails in an outage as below. One with `0s` holds nobody up.
 - New bytes are dealt equally among the waiting readers, and so are those of a request that gives up. They only go to the reserve once nobody waits, as far as there's room. What was dealt to a request stays with it until it's filled or gives up, or I flush.
 - After those bytes are dealt, or a request gives up, a reader's oldest waiting request is filled if the spare bytes cover what it still lacks. If several could be, the one made first is, and this repeats until none can be.
 - A request that's filled but never collected, because a panic stopped its reader, counts as giving up. All its bytes are dealt to those who wait, unless it was filled before a flush, in which case they're discarded.
