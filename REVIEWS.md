@@ -34,3 +34,33 @@ In a scratch copy I planted these six slips together, and `stet prove` passed al
 - The polls that `run` makes never switch a failed source off.
 - The search for copies looks at the wrong samples when they span two words.
 - A source that's stuck from the start is never restarted.
+
+## 2027-01-09, at bdc4944
+I looked where the review above didn't, and found one small bug, in which source a fault names. It lets no bad byte through.
+
+### What I tried
+All of it ran in built programs, on the real clock.
+- Three sources that give the same samples in different rounds, and a board that's numbered backwards.
+- False alarms: 60,000 rounds of 16 sources at each of 28, 50 and 72 percent, and 200,000 rounds of two sound sources beside six bad ones. No sound source failed more than 7 times in those 200,000, and the 16 at 50 percent never did.
+- The driver stopped 200 times by a CPU limit, and 9 times by a memory limit, with a reader waiting. Each time the status then showed no sources, and a retirement outlasted the CPU limits.
+- 6,000,000 reads from 600 tasks on three cores, with no spare bytes, each in its own unit of work. Memory stayed at 13 to 14 MB.
+- Pauses of `0s`, `-1s` and `forever`, and flushes every 0.1 to 10 ms under a crowd. As the rules imply, no source ever starts with `forever`, and such flushes left most of 20,000 readers to time out.
+- Calling the pool's internal methods from outside, and copying a reserve or a driver. The compiler refuses each.
+- The same polls under valgrind, which has no AVX-512, gave the same bytes. 240 runs of the demo, 24 at a time, all told the same story.
+
+### Bugs
+1. **A copy's fault can name a source that gave the samples later, and not the one that gave them first.**
+   - Input: on the simulated board [50, 50, 50] with seed 1, source 1 follows source 0 by 64 samples from capture 660, and source 2 follows source 0 by 128 from capture 704. Drive it through a `Board` that turns each number n into 2 - n, so that the original is source 2. Poll 12 times.
+   - Right answer: source 0's last fault is "correlated with source 2". NOTES.md says that it names the source that first gave the samples, and source 2 gave that very word a capture before source 1 did. The original is named if the numbers aren't turned round, or if the second copy starts at capture 670.
+   - What happened: it was "correlated with source 1", which sends an operator to the wrong oscillator.
+   - It happens on a plain simulated board too. On [50, 50, 50, 50] with seed 1, retire source 0 before the first poll. Source 2 follows source 0 by 0 from capture 576, source 1 follows source 0 by 4,096 from 640, and source 3 follows source 2 by 8,192 from 704. After 12 polls, source 3 names source 1, though source 2 gave those samples a whole round earlier.
+
+### For the owner to decide
+These are new gaps, with the worst first. The byte counts are for 2,000 rounds with seed 1.
+1. **Should stuck bits of a data register be caught?** The spec withholds output when a source sticks, but a source with its low byte stuck at 0x1d never failed, and its 836,403 bytes had 53.4% ones. With only bit 0 stuck at 1, they had 50.5%. Of 200 random values for a stuck byte, 164 went 200 rounds with no failure, as did 36 of 200 for 16 stuck bits. README.md's list of what gets through doesn't name this.
+2. **Should README.md warn that retiring a follower can let duplicates out?** On [50, 50, 50], source 1 follows source 0 by 12,288 samples, and source 2 follows source 1 by as many. All three keep failing, and give nothing. With source 1 retired, the other two stay healthy, and 49% of their 1,670,460 bytes are repeats. That copy is beyond the search's limit, but each defect is within it.
+3. **Should a second `run` on one pool be refused?** README.md says to run one, but nothing stops two, as for two boards of one source each. After I retired source 0 and flushed, a read still got 100,000 bytes, and the status listed source 0 as retired while showing it as healthy.
+4. **Should the time to warm up be counted in rounds?** On a board whose second source takes 5 ms of real time, that source starts well while the pool is idle. Restarted just before a read of 100 MB, it failed 884 times in 1.7 s, since 16 busy rounds are far shorter than that. It recovered 0.65 s after the read.
+5. **Should README.md say to wait before retrying after `:no_healthy_source`?** Such a read never lets another task run. A reader on the driver's core that retried at once kept a restarted source resting for the whole 3 s that I allowed, whatever the read's timeout.
+6. **Is a share fair enough for a reader who makes one small read after another?** Beside two large readers on the driver's core, one who read 1,000 bytes at a time got 2.9 MB in 3 s, and they got about 100 MB each. On a core of its own it got 57 MB, to their 70. Rule 6 holds, since it only covers the time that a read waits.
+7. **Are these costs of a huge crowd acceptable?** After 200,000 readers had each got 256 bytes, a pool with a capacity of 4,096 kept about 32 MB until it was dropped, though README.md says that the reserve gives its memory back after a crowd. After 20,000 it kept 5 MB. And 200,000 reads with timeouts of 1 to 2 s took 8.9 s to time out if they had one reader number, but 2.2 s if each had its own.
