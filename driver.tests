@@ -495,3 +495,86 @@ test "the bytes are just those of the windows that no control shut out" (
     }
   }
 }
+
+// Wraps a board, and holds the `mask` bits of every word at those of `value`, from capture `start`.
+type StuckBits { mask: u64, value: u64, start: Size = 0, captures: Size = 0 }
+
+StuckBits is Board {
+  forward source_count, write_control, read_status
+
+  fn capture(edit self) {
+    @captures += 1
+    Board.capture()
+  }
+
+  fn read_data(self, source: Size) -> u64 {
+    word = Board.read_data(source)
+    if @captures > @start { (word & ~@mask) | (@value & @mask) } else { word }
+  }
+}
+
+// Makes one source from the even samples of a board's source 0, and the odd ones of its source 1.
+type Interleaved {}
+
+Interleaved is Board {
+  forward capture, read_status
+
+  fn source_count(self) -> Size { 1 }
+
+  fn write_control(self, _source: Size, value: u32) {
+    for source in 0..2 { Board.write_control(source, value) }
+  }
+
+  fn read_data(self, _source: Size) -> u64 {
+    (Board.read_data(0) & 0x5555_5555_5555_5555) | (Board.read_data(1) & 0xaaaa_aaaa_aaaa_aaaa)
+  }
+}
+
+// Returns the count of failures and the last fault of source 0.
+fn Driver.record(self) -> (Size, Text) {
+  health = @health()[0]
+  (health.failures, health.last_fault.map(fault => "{fault}") else "")
+}
+
+test "a source whose low byte is stuck gives nothing" with Board = SimulatedBoard.new([50], 1) {
+  with Board = StuckBits { mask: 0xff, value: 0x1d } {
+    var driver = Driver.new()
+    expect driver.run(2000).size == 0
+    expect driver.record() == (15, "had a stuck register bit")
+  }
+}
+
+test "a bit that sticks fails the first window that it's stuck throughout" {
+  with Board = SimulatedBoard.new([50], 1) {
+    with Board = StuckBits { mask: u64(1) << 63, value: 0, start: 1300 } {
+      var driver = Driver.new()
+      expect driver.run(21).size == 5869 and driver.record() == (0, "")
+      expect driver.poll().size == 0 and driver.record() == (1, "had a stuck register bit")
+      expect driver.run(1978).size == 0
+    }
+  }
+}
+
+test "a source whose bias alternates gives nothing" with Board = SimulatedBoard.new([60, 40], 1) {
+  with Board = Interleaved {} {
+    var driver = Driver.new()
+    expect driver.run(2000).size == 0
+    expect driver.record() == (15, "biased differently in even and odd samples")
+  }
+}
+
+test "a steady bias never fails a source" with Board = SimulatedBoard.new([30, 50, 70], 1) {
+  var driver = Driver.new()
+  expect driver.run(2000).size == 2_283_874
+  expect driver.health() == List.filled(3, Health { state: :healthy })
+}
+
+test "a period of 64 fails as a pattern, though it holds every register bit still" {
+  var board = SimulatedBoard.new([50], 1)
+  board.add_defect(Defect { source: 0, symptom: :repeating(64) })
+  with Board = take board {
+    var driver = Driver.new()
+    expect driver.run(2000).size == 0
+    expect driver.record() == (15, "repeated a pattern")
+  }
+}
