@@ -1,26 +1,4 @@
-import ./samples { bits_of, random_bits, random_window, window_of }
-
-// Pearson's statistic as a textbook has it: the sum of (observed - expected)^2 / expected.
-fn plain_chi_square(a: [Bool], b: [Bool], lag: Int) -> F64 {
-  var observed = [[0.0; 2]; 2]
-  for i, bit in a {
-    observed[Int(bit)][Int(b[(i + lag).floor_mod(b.size)])] += 1.0
-  }
-
-  var total = 0.0
-  for row in 0..2 {
-    for column in 0..2 {
-      in_row = observed[row][0] + observed[row][1]
-      in_column = observed[0][column] + observed[1][column]
-      expected = in_row * in_column / F64(a.size)
-      if expected > 0.0 {
-        total += (observed[row][column] - expected).powi(2) / expected
-      }
-    }
-  }
-
-  total
-}
+import ./samples { bits_of, plain_chi_square, random_bits, random_window, window_of }
 
 // Copies `leader` after a delay, and inverts about `flips` in 100 of its samples.
 fn follower(leader: [Bool], delay: Int, flips: Int, seed: Int) -> List<Bool> {

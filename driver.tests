@@ -1,4 +1,6 @@
+import ./samples { bits_of, plain_chi_square, random_bits, random_window, window_of }
 import ./simulated { Cure, Defect, Delay, Period, SimulatedBoard, Symptom }
+import ./window { window_bits }
 
 const captures_per_round = 64
 
@@ -576,5 +578,81 @@ test "a period of 64 fails as a pattern, though it holds every register bit stil
     var driver = Driver.new()
     expect driver.run(2000).size == 0
     expect driver.record() == (15, "repeated a pattern")
+  }
+}
+
+// One source, which is ready as soon as it's switched on. Each time, it gives the words of the next
+// script, or of the last one again, and then only zeros.
+type Scripted { scripts: List<List<u64>>, starts: Size = 0, captures: Size = 0 }
+
+Scripted is Board {
+  fn source_count(self) -> Size { 1 }
+
+  fn write_control(edit self, _source: Size, value: u32) {
+    if value == power_bit { @starts += 1 }
+    @captures = 0
+  }
+
+  fn capture(edit self) { @captures += 1 }
+
+  fn read_status(self, _source: Size) -> u32 {
+    if @starts > 0 { ready_bit } else { 0 }
+  }
+
+  fn read_data(self, _source: Size) -> u64 {
+    @scripts[min(@starts, @scripts.size) - 1].get(@captures - 1) else 0
+  }
+}
+
+type Place = Int where 0 <= it < 64
+type Share = Int where 40 <= it <= 60
+
+// - `held`: this register bit has one value, in every capture but the one that's given, if any is.
+// - `alternating`: these are the percentages of ones in the even samples and the odd ones.
+type Skew = held(Place, Bool, Place?) | alternating(Share, Share)
+
+fn skewed_window(skew: Skew, seed: Int) -> Window {
+  match skew {
+    :held(bit, value, exception) => {
+      var bits = random_bits(seed)
+      for capture in 0..window_words { bits[64 * capture + bit] = value != (capture == exception) }
+      window_of(bits)
+    }
+    :alternating(even, odd) => {
+      halves = [random_bits(seed, even), random_bits(~seed, odd)]
+      window_of(List.filled_by(window_bits, i => halves[i % 2][i]))
+    }
+  }
+}
+
+// Whether a sample's place in its word gives its value away, by the two rules in README.md.
+fn plain_is_skewed(window: Window) -> Bool {
+  bits = bits_of(window)
+  for bit in 0..64 {
+    if List.filled_by(window_words, capture => bits[64 * capture + bit]).count(it => it) is 0 | 64 {
+      return true
+    }
+  }
+
+  plain_chi_square(bits, List.filled_by(window_bits, i => i % 2 == 0), lag: 0) > 49.0
+}
+
+type Turn = Int where 0 <= it < 8
+
+test "a window gives bytes exactly when no register bit is stuck and its bias doesn't alternate" (
+  skew: Skew,
+  turn: Turn,
+  seed: u32,
+) {
+  var windows = List.filled_by(9, i => random_window(-1 - i))
+  windows[turn] = skewed_window(skew, Int(seed) + 100)
+
+  // The first three are probation's, and each of the rest waits for the next to pass.
+  passes = if plain_is_skewed(windows[turn]) { turn } else { windows.size }
+  expected = windows[3..max(passes - 1, 3)].flat_map(window => extract(window))
+  with Board = Scripted { scripts: [windows.flat_map(window => copy window[..])] } {
+    var driver = Driver.new()
+    expect driver.run(1 + min(passes + 1, windows.size)) == expected
+    expect driver.health()[0].failures == Int(passes < windows.size)
   }
 }

@@ -1,4 +1,4 @@
-// Helpers that make and take apart windows for other tests, one bit at a time.
+// Helpers that make, take apart and measure windows for other tests, one bit at a time.
 
 import random
 import ./window { Window, window_bits, window_words }
@@ -23,4 +23,26 @@ pub fn random_bits(seed: Int, percent: Int = 50, count: Size = window_bits) -> L
 
 pub fn random_window(seed: Int, percent: Int = 50) -> Window {
   window_of(random_bits(seed, percent))
+}
+
+// Pearson's statistic as a textbook has it: the sum of (observed - expected)^2 / expected.
+pub fn plain_chi_square(a: [Bool], b: [Bool], lag: Int) -> F64 {
+  var observed = [[0.0; 2]; 2]
+  for i, bit in a {
+    observed[Int(bit)][Int(b[(i + lag).floor_mod(b.size)])] += 1.0
+  }
+
+  var total = 0.0
+  for row in 0..2 {
+    for column in 0..2 {
+      in_row = observed[row][0] + observed[row][1]
+      in_column = observed[0][column] + observed[1][column]
+      expected = in_row * in_column / F64(a.size)
+      if expected > 0.0 {
+        total += (observed[row][column] - expected).powi(2) / expected
+      }
+    }
+  }
+
+  total
 }

@@ -113,6 +113,11 @@ fn own_fault(reading: Reading, repeats: Bool) -> Fault? {
       and not repeats
       and not is_self_correlated(window))
 
+  // Each bit of the data register has been both 0 and 1 in a window that passes.
+  claim if result is none and reading.window is some(window) {
+    every bit in 0..64 { varies(window, bit) }
+  }
+
   window = reading.window else return :silent
   var words = [u64(0); 2 * window_words], first = window_words
   words[window_words..].copy_from(window)
@@ -133,6 +138,12 @@ fn own_fault(reading: Reading, repeats: Bool) -> Fault? {
 
 spec fn samples_of(previous: Window?, window: Window) -> [u64] {
   if previous is some(earlier) { earlier[..] + window[..] } else { window[..] }
+}
+
+spec fn varies(words: [u64], bit: Int) -> Bool {
+  0 <= bit < 64
+    and (any word in words { ((word >> bit) & 1) == 0 })
+    and any word in words { ((word >> bit) & 1) == 1 }
 }
 
 // The proportion test. It's loose because extraction removes any steady bias, so it only has to
