@@ -4,11 +4,11 @@
 - Should a read with `fail_in_outage` be refused in an outage even if the spare bytes could complete it? The ticket says that a read made during an outage fails at once, but rule 7 says that I'm not refused then, and the ticket doesn't name that rule. For now rule 7 wins, and the read gets its bytes.
 
 ## Rules that must always hold
-1. I never get a bit from a window that failed a test, or that hasn't been tested yet.
+1. I never get a bit from a window that breaks one of the tests in README.md's table, or that hasn't been tested yet.
 2. No byte that I get goes to anyone else, or to me again.
 3. I get exactly as many real bytes as I asked for, or I wait, or I'm refused. Nothing is padded.
 4. A source that sticks, repeats or follows another is taken out of use, restarted, and tested again before I get its bits, except that one which I've retired isn't restarted. That holds within the limits of the search for copies, which README.md gives under "How it works".
-5. A source that merely favors 0 or 1 doesn't make my bytes favor either.
+5. A source with a steady bias toward 0 or 1 doesn't make my bytes favor either.
 6. While I wait, I get as many of the new bytes as any other reader, however much they ask for, so no stream of small reads can starve me.
 7. If the spare bytes can complete my oldest request, I'm not kept waiting or refused.
 8. A read of mine that's refused costs the reserve none of its spare bytes, whatever happens on another core.
@@ -20,6 +20,7 @@
 
 ## Other rules
 - Every source is compared with every other, and both sources of a correlated pair fail, even if one is plainly later.
+- A window that breaks several tests is given the first of these faults: "gave no samples", "stuck at one value", "too biased", "repeated a pattern", "depended on its own earlier samples", "had a stuck register bit", "biased differently in even and odd samples", and last one that names another source.
 - A repeat is one bit or a pattern. The search for copies, exact or noisy, goes no further than README.md says.
 - A copy's fault names the source that first gave the samples which it matches soonest, even if that source is itself a copy.
 - A window stays in quarantine until the next one from its source has passed too.

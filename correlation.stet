@@ -1,4 +1,5 @@
-// The correlation tests, which compare a window with shifted copies of another, or of itself.
+// The correlation tests, which compare a window with shifted copies of another or of itself, or
+// with the order of its own samples.
 
 import ./window { BitCount, Window, count_ones, straddle, window_bits, window_words }
 
@@ -35,6 +36,14 @@ pub simd fn is_self_correlated(window: Window) -> Bool {
   }
 
   false
+}
+
+// Whether a sample depends on its being even or odd. Extraction takes its pairs from one of each,
+// so it turns any difference between their biases into a bias of its output.
+pub simd fn is_alternating(window: Window) -> Bool {
+  var even_ones = 0
+  for word in window { even_ones += (word & 0x5555_5555_5555_5555).count_ones() }
+  is_dependent(count_ones(window), window_bits / 2, even_ones)
 }
 
 // The chi-square test on a 2 by 2 table, multiplied out. Two biased sources agree more often than

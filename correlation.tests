@@ -59,3 +59,13 @@ test "bias isn't taken for correlation" (seed: Int) {
 test "a stuck source doesn't implicate a good one" {
   expect not are_correlated(random_window(1, 70), [each(u64(0), u64.max_value()); window_words])
 }
+
+test "even and odd samples get the textbook's verdict, on each side of the limit" {
+  is_even = List.filled_by(window_bits, i => i % 2 == 0)
+  even_ones = each(600, 1024, 1400)
+  for odd_ones in even_ones - 240..=even_ones + 240 {
+    if (even_ones - odd_ones).abs() < 180 { continue }
+    bits = List.filled_by(window_bits, i => i / 2 < if is_even[i] { even_ones } else { odd_ones })
+    expect is_alternating(window_of(bits)) == (plain_chi_square(bits, is_even, 0) > 49.0)
+  }
+}

@@ -1,6 +1,6 @@
 // Runs every health test on the windows that the sources gave in one round.
 
-import ./correlation { are_correlated, is_self_correlated }
+import ./correlation { are_correlated, is_alternating, is_self_correlated }
 import ./repetition { find_origins, has_long_run }
 import ./window { Reading, Window, count_ones, window_bits, window_words }
 
@@ -11,8 +11,18 @@ import ./window { Reading, Window, count_ones, window_bits, window_words }
 // - `lopsided`: over three quarters of its samples were the same.
 // - `repeating`: it gave a pattern that it had given before.
 // - `self_correlated`: its samples depended on those just before.
+// - `stuck_bit`: one bit of its data register was the same in every capture.
+// - `alternating`: its even and odd samples had different biases.
 // - `correlated`: it followed, or was followed by, the source with this number.
-pub type Fault = silent | stuck | lopsided | repeating | self_correlated | correlated(Size)
+pub type Fault =
+  | silent
+  | stuck
+  | lopsided
+  | repeating
+  | self_correlated
+  | stuck_bit
+  | alternating
+  | correlated(Size)
 
 Fault is Shown {
   fn text(self) -> Text {
@@ -22,6 +32,8 @@ Fault is Shown {
       :lopsided => "too biased"
       :repeating => "repeated a pattern"
       :self_correlated => "depended on its own earlier samples"
+      :stuck_bit => "had a stuck register bit"
+      :alternating => "biased differently in even and odd samples"
       :correlated(other) => "correlated with source {other}"
     }
   }
@@ -111,7 +123,9 @@ fn own_fault(reading: Reading, repeats: Bool) -> Fault? {
       and not has_long_run(samples_of(reading.previous(), window))
       and not is_lopsided(window)
       and not repeats
-      and not is_self_correlated(window))
+      and not is_self_correlated(window)
+      and not has_stuck_bit(window)
+      and not is_alternating(window))
 
   // Each bit of the data register has been both 0 and 1 in a window that passes.
   claim if result is none and reading.window is some(window) {
@@ -133,6 +147,8 @@ fn own_fault(reading: Reading, repeats: Bool) -> Fault? {
   if is_lopsided(window) { return :lopsided }
   if repeats { return :repeating }
   if is_self_correlated(window) { return :self_correlated }
+  if has_stuck_bit(window) { return :stuck_bit }
+  if is_alternating(window) { return :alternating }
   none
 }
 
@@ -141,9 +157,7 @@ spec fn samples_of(previous: Window?, window: Window) -> [u64] {
 }
 
 spec fn varies(words: [u64], bit: Int) -> Bool {
-  0 <= bit < 64
-    and (any word in words { ((word >> bit) & 1) == 0 })
-    and any word in words { ((word >> bit) & 1) == 1 }
+  (any word in words { has_bit(word, bit) }) and any word in words { not has_bit(word, bit) }
 }
 
 // The proportion test. It's loose because extraction removes any steady bias, so it only has to
@@ -152,6 +166,24 @@ fn is_lopsided(window: Window) -> Bool {
   claim result == (count_ones(window) < 1024 or count_ones(window) > 3072)
 
   not (window_bits / 4 <= count_ones(window) <= window_bits * 3 / 4)
+}
+
+// A few stuck bits hardly change the count of ones, but extraction passes them on in every word.
+fn has_stuck_bit(window: Window) -> Bool {
+  claim result == not every bit in 0..64 { varies(window, bit) }
+
+  var were_one: u64 = 0, were_zero: u64 = 0
+  for at, word in window {
+    invariant every bit in 0..64 {
+      has_bit(were_one, bit) == (any earlier in window[..at] { has_bit(earlier, bit) })
+        and has_bit(were_zero, bit) == any earlier in window[..at] { not has_bit(earlier, bit) }
+    }
+
+    were_one |= word
+    were_zero |= ~word
+  }
+
+  (were_one & were_zero) != u64.max_value()
 }
 
 fn are_linked(a: Reading, b: Reading) -> Bool {

@@ -1,3 +1,4 @@
+import arrays
 import random
 import ./samples { random_bits, random_window, window_of }
 
@@ -81,4 +82,23 @@ test "a distant copy fails along with its original, and the source between them 
   (leader, follower) = each((0, 2), (2, 0))
   readings[leader].recent[each(0..4)] = readings[follower].window
   expect screen(readings) == [some(:correlated(2)), none, some(:correlated(0))]
+}
+
+// Has 60 ones in 100 even samples, and 40 in as many odd ones.
+fn alternating_window() -> Window {
+  halves = [random_bits(1, 60), random_bits(2, 40)]
+  window_of(List.filled_by(window_bits, i => halves[i % 2][i]))
+}
+
+test "a stuck bit comes before an alternation, and both before a fault that names another source" {
+  alternating = alternating_window()
+  stuck = arrays.map(alternating, word => word | 1)
+  expect screen_windows([stuck, alternating]) == [some(:stuck_bit), some(:alternating)]
+}
+
+test "a source's other faults of its own come before a stuck bit or an alternation" {
+  window = arrays.map(alternating_window(), word => word | 1)
+  expect screen([after(window, window)]) == [some(:repeating)]
+  expect screen_windows([arrays.map(window, word => word | 0x5555_5555_5555_5555)])
+    == [some(:self_correlated)]
 }
