@@ -1,4 +1,4 @@
-import ./samples { bits_of, plain_chi_square, random_bits, random_window, window_of }
+import ./samples { bits_of, plain_chi_square, random_bits, random_window, window_of, words_of }
 import ./simulated { Cure, Defect, Delay, Period, SimulatedBoard, Symptom }
 import ./window { window_bits }
 
@@ -655,4 +655,36 @@ test "a window gives bytes exactly when no register bit is stuck and its bias do
     expect driver.run(1 + min(passes + 1, windows.size)) == expected
     expect driver.health()[0].failures == Int(passes < windows.size)
   }
+}
+
+fn sound_words(seed: Int, skipped: Size = 0) -> List<u64> {
+  words_of(random_bits(seed, count: 81_920)[skipped..])
+}
+
+// Returns the numbers of the polls that gave bytes, counting from 1.
+fn Driver.fruitful_polls(edit self, first: Int, last: Int) -> List<Int> {
+  var fruitful = List<Int>()
+  for number in first..=last {
+    if not @poll().is_empty() { fruitful.push(number) }
+  }
+
+  fruitful
+}
+
+test "a source that gives the same samples after each restart gives their bytes once" {
+  with Board = Scripted { scripts: [sound_words(1), sound_words(1, skipped: each(0, 1000))] } {
+    var driver = Driver.new()
+    expect driver.fruitful_polls(1, 2000) == List.filled_by(16, i => 6 + i)
+    expect driver.record().1 == "repeated a pattern"
+  }
+}
+
+test "a source that I restart myself gives its bytes once too"
+    with Board = Scripted { scripts: [sound_words(1)] } {
+  var driver = Driver.new()
+  expect driver.fruitful_polls(1, 12) == [6, 7, 8, 9, 10, 11, 12]
+  driver.retire(0)
+  driver.reinstate(0)
+  expect driver.fruitful_polls(13, 2000).is_empty()
+  expect driver.record().1 == "repeated a pattern"
 }

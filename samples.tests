@@ -7,11 +7,18 @@ pub fn bits_of(words: [u64]) -> List<Bool> {
   List.filled_by(64 * words.size, i => ((words[i / 64] >> (i % 64)) & 1) == 1)
 }
 
+// The last word is filled up with zeros.
+pub fn words_of(bits: [Bool]) -> List<u64> {
+  var words = List.filled(bits.size.ceil_div(64), u64(0))
+  for i, bit in bits { words[i / 64] |= u64(Int(bit)) << (i % 64) }
+  words
+}
+
 pub fn window_of(bits: [Bool]) -> Window {
   require bits.size == window_bits
 
   var window = [u64(0); window_words]
-  for i, bit in bits { window[i / 64] |= u64(Int(bit)) << (i % 64) }
+  window.copy_from(words_of(bits))
   window
 }
 
