@@ -688,3 +688,40 @@ test "a source that I restart myself gives its bytes once too"
   expect driver.fruitful_polls(13, 2000).is_empty()
   expect driver.record().1 == "repeated a pattern"
 }
+
+// Where a later start begins in the first one's samples. It may give new ones before it gets to 0.
+type Offset = Int where -4032 <= it <= 16_320
+type Interruption = restart(Gap) | flush
+
+test "once a source has been healthy, no replay of its start gives a byte, whatever I do" (
+  offsets: [Offset; 3],
+  is_inverted: Bool,
+  steps: [(Interruption, Gap); 4],
+) {
+  samples = random_bits(1, count: 10 * window_bits)
+  var scripts: List<List<u64>> = [words_of(samples)]
+  for i, offset in offsets {
+    replay = random_bits(2 + i, count: max(-offset, 0)) + samples[max(offset, 0)..]
+    scripts.push(words_of(replay.map(bit => bit != is_inverted)))
+  }
+
+  with Board = Scripted { scripts } {
+    var driver = Driver.new()
+    expect driver.fruitful_polls(1, 6) == [6]
+    for (interruption, gap) in steps {
+      match interruption {
+        :restart(rounds_off) => {
+          driver.retire(0)
+          expect driver.run(rounds_off).is_empty()
+          driver.reinstate(0)
+        }
+        :flush => driver.flush()
+      }
+
+      for _ in 0..gap { expect driver.poll().is_empty() or Board.starts == 1 }
+    }
+
+    for _ in 0..60 { expect driver.poll().is_empty() or Board.starts == 1 }
+    expect Board.starts > 3
+  }
+}
