@@ -7,7 +7,7 @@
 1. I never get a bit from a window that breaks one of the tests in README.md's table, or that hasn't been tested yet.
 2. No byte that I get goes to anyone else, or to me again.
 3. I get exactly as many real bytes as I asked for, or I wait, or I'm refused. Nothing is padded.
-4. A source that sticks, repeats or follows another is taken out of use, restarted, and tested again before I get its bits, except that one which I've retired isn't restarted. That holds within the limits of the search for copies, which README.md gives under "How it works".
+4. A source that sticks, repeats, replays its start or follows another is taken out of use, restarted, and tested again before I get its bits, except that one which I've retired isn't restarted. That holds within the limits of the search for copies, which README.md gives under "How it works".
 5. A source with a steady bias toward 0 or 1 doesn't make my bytes favor either.
 6. While I wait, I get as many of the new bytes as any other reader, however much they ask for, so no stream of small reads can starve me.
 7. If the spare bytes can complete my oldest request, I'm not kept waiting or refused.
@@ -23,6 +23,7 @@
 - A window that breaks several tests is given the first of these faults: "gave no samples", "stuck at one value", "too biased", "repeated a pattern", "depended on its own earlier samples", "had a stuck register bit", "biased differently in even and odd samples", and last one that names another source.
 - A repeat is one bit or a pattern. The search for copies, exact or noisy, goes no further than README.md says.
 - A copy's fault names the source that first gave the samples which it matches soonest, even if that source is itself a copy.
+- The search for copies also remembers, for each source, the window that last made it healthy, which is the fourth of that probation. It's treated as a recent window is, so a copy of it fails both sources, if both are running. It's kept through failures, retirements and flushes, until another takes its place or the run ends.
 - A window stays in quarantine until the next one from its source has passed too.
 - A source has 16 rounds after it's powered on to give a whole window, or it fails as silent.
 - Four windows in a row have to pass before a source is healthy, and the first three are discarded.

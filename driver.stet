@@ -6,7 +6,7 @@ pub module
 import ./board { Board, power_bit, ready_bit }
 import ./extract { extract }
 import ./screening { is_clean, screen }
-import ./source { OffHealth, Source, has_moved_on, is_flushed, is_reset }
+import ./source { OffHealth, Source, has_moved_on, has_right_landmark, is_flushed, is_reset }
 import ./window { Reading, Window, remember, window_words }
 
 pub type Fault = screening.Fault
@@ -214,7 +214,9 @@ fn read_round(sources: [Source]) -> List<Reading> {
     if reading.window is some(window) { window[..] == words_from(number, Board.read_data.calls) }
   }
 
-  claim every number, reading in result { reading.recent == sources[number].recent }
+  claim every number, reading in result {
+    reading.recent == sources[number].recent and reading.landmark == sources[number].landmark
+  }
 
   var windows = List.filled(sources.size, [u64(0); window_words])
   var is_whole = sources.map(source => source.wants_power())
@@ -253,6 +255,7 @@ fn read_round(sources: [Source]) -> List<Reading> {
   List.filled_by(sources.size, number => Reading {
     window: if is_whole[number] { windows[number] } else { none },
     recent: sources[number].recent,
+    landmark: sources[number].landmark,
   })
 }
 
@@ -290,6 +293,7 @@ spec fn all_moved_on(before: [Source], after: [Source], readings: [Reading]) -> 
     passed = is_clean(readings, number)
     has_moved_on(before[number], source, passed)
       and source.recent == remember(before[number].recent, readings[number].window)
+      and has_right_landmark(before[number], source, readings[number].window)
       and source.held
         == if passed and before[number].wants_power() { readings[number].window } else { none }
   }

@@ -725,3 +725,32 @@ test "once a source has been healthy, no replay of its start gives a byte, whate
     expect Board.starts > 3
   }
 }
+
+// Returns whether each start passes its probation. In between, the source is off for over four
+// rounds.
+fn passed_starts(seeds: [Int]) -> List<Bool> {
+  with Board = Scripted { scripts: seeds.map(seed => sound_words(seed)) } {
+    var driver = Driver.new(), passed = List<Bool>()
+    for _ in seeds {
+      _ = driver.run(5)
+      passed.push(driver.health()[0].state is :healthy)
+      driver.retire(0)
+      _ = driver.run(5)
+      driver.reinstate(0)
+    }
+
+    passed
+  }
+}
+
+test "the window that made a source healthy is only remembered until another does" {
+  expect passed_starts([1, 1, 2, 2, 1]) == [true, false, true, false, true]
+}
+
+test "a new driver remembers nothing" with Board = Scripted { scripts: [sound_words(1)] } {
+  var first = Driver.new()
+  bytes = first.run(10)
+  first.stop()
+  var second = Driver.new()
+  expect second.run(10) == bytes and not bytes.is_empty()
+}

@@ -25,14 +25,15 @@ pub fn has_long_run(words: [u64]) -> Bool {
 }
 
 // Looks in each window for 64 samples in a row that are like a word which was read before them, in
-// this round or a recent one. Returns the source of that word, which may be the window's own.
+// this round, a recent one or a landmark. Returns the source of that word, which may be the
+// window's own.
 pub simd fn find_origins(readings: [Reading]) -> List<Size?> {
   claim result.size == readings.size
   claim every source in 0..readings.size {
     (result[source] is none) == every at in 0..window_words { is_new(readings, source, at) }
   }
 
-  var seen = recent_words(readings)
+  var seen = remembered_words(readings)
   var origins: List<Size?> = List.filled(readings.size, none)
   for at in 0..window_words {
     for source, reading in readings {
@@ -69,29 +70,31 @@ spec fn is_new(readings: [Reading], source: Int, at: Int) -> Bool {
     }
 }
 
-// Some source gave a word like `samples` in a recent round, or in this one before `source` gave its
-// word `at`.
+// Some source gave a word like `samples` in a window that's remembered, or in this round before
+// `source` gave its word `at`.
 spec fn was_read_before(readings: [Reading], source: Int, at: Int, samples: u64) -> Bool {
   any other, reading in readings {
-    was_recent(reading, samples) or is_among(reading.window, at + Int(other < source), samples)
+    is_remembered(reading, samples) or is_among(reading.window, at + Int(other < source), samples)
   }
 }
 
-spec fn was_recent(reading: Reading, samples: u64) -> Bool {
-  any window in reading.recent { is_among(window, window_words, samples) }
+spec fn is_remembered(reading: Reading, samples: u64) -> Bool {
+  is_among(reading.landmark, window_words, samples)
+    or any window in reading.recent { is_among(window, window_words, samples) }
 }
 
 spec fn is_among(window: Window?, count: Int, samples: u64) -> Bool {
   window is some(words) and any at, word in words { at < count and are_alike(word, samples) }
 }
 
-inline fn recent_words(readings: [Reading]) -> Seen {
+inline fn remembered_words(readings: [Reading]) -> Seen {
   claim every samples: u64 {
-    result.has(samples) == any reading in readings { was_recent(reading, samples) }
+    result.has(samples) == any reading in readings { is_remembered(reading, samples) }
   }
 
-  var seen = Seen.new(readings.size * (recent_rounds + 1) * window_words)
+  var seen = Seen.new(readings.size * (recent_rounds + 2) * window_words)
   for source, reading in readings {
+    add_window(edit seen, reading.landmark, source)
     spec others = seen
     for round, window in reading.recent {
       invariant every samples: u64 {

@@ -84,6 +84,21 @@ test "a distant copy fails along with its original, and the source between them 
   expect screen(readings) == [some(:correlated(2)), none, some(:correlated(0))]
 }
 
+test "a copy of the window that made a source healthy fails as a copy of a recent one does" {
+  var readings = [1, 2, 3].map(seed => Reading { window: random_window(seed) })
+  var landmark = random_window(4)
+  landmark[each(0, 63)] = random_window(3)[5]
+  original = each(0, 2)
+  readings[original].landmark = landmark
+  expected: List<Fault?> = if original == 2 {
+    [none, none, some(:repeating)]
+  } else {
+    [some(:correlated(2)), none, some(:correlated(0))]
+  }
+
+  expect screen(readings) == expected
+}
+
 // Has 60 ones in 100 even samples, and 40 in as many odd ones.
 fn alternating_window() -> Window {
   halves = [random_bits(1, 60), random_bits(2, 40)]

@@ -39,6 +39,10 @@ pub type Source {
   // This outlasts a failure, since another source may yet copy what this one gave.
   pub readonly recent: Recent = [none; recent_rounds],
 
+  // The window that last made it healthy. A source that replays its samples after a restart comes
+  // to this one again before its probation is over.
+  pub readonly landmark: Window? = none,
+
   rounds_in_state: Size = 0,
   rest: Rest = first_rest_rounds,
   next_rest: Rest = first_rest_rounds,
@@ -57,7 +61,7 @@ pub fn Source.wants_power(self) -> Bool { @health.state is not (:resting | :reti
 pub fn Source.reset(edit self, health: OffHealth) {
   claim is_reset(old self, self, health)
 
-  self = Source { health, recent: @recent }
+  self = Source { health, recent: @recent, landmark: @landmark }
 }
 
 // The quarantine is empty, and the rests begin again at one round.
@@ -65,6 +69,7 @@ pub spec fn is_reset(before: Source, after: Source, health: Health) -> Bool {
   after.health == health
     and after.held is none
     and after.recent == before.recent
+    and after.landmark == before.landmark
     and (after.rounds_in_state, after.rest, after.next_rest) == (0, 1, 1)
 }
 
@@ -112,6 +117,12 @@ pub spec fn has_moved_on(before: Source, after: Source, passed: Bool) -> Bool {
     }
 }
 
+// The landmark only changes in the round that makes the source healthy, to that round's window.
+pub spec fn has_right_landmark(before: Source, after: Source, window: Window?) -> Bool {
+  is_newly_healthy = before.health.state is not :healthy and after.health.state is :healthy
+  after.landmark == if is_newly_healthy { window } else { before.landmark }
+}
+
 // Ends a round in which the source gave `window`, and the tests found `fault`. Returns the window
 // that leaves quarantine, if one does.
 pub fn Source.advance(edit self, window: Window?, fault: Fault?) -> Window? {
@@ -120,6 +131,7 @@ pub fn Source.advance(edit self, window: Window?, fault: Fault?) -> Window? {
   claim result == if fault is none and was is :healthy { old @held } else { none }
   claim @held == if fault is none and was is not (:resting | :retired) { window } else { none }
   claim @recent == remember(old @recent, window)
+  claim has_right_landmark(old self, self, window)
 
   // A failure turns the source off, and the only way back is through probation.
   claim if fault is not none { @health.state is :resting | :starting | :retired }
@@ -154,7 +166,10 @@ fn Source.count_pass(edit self) {
   match @health.state {
     :resting | :retired => {}
     :starting => @enter(:on_probation)  // That was the first window of its probation.
-    :on_probation => if 1 + @rounds_in_state >= probation_windows { @enter(:healthy) }
+    :on_probation => if 1 + @rounds_in_state >= probation_windows {
+      @landmark = @held
+      @enter(:healthy)
+    }
     :healthy => if @rounds_in_state >= forgiveness_rounds { @next_rest = first_rest_rounds }
   }
 }

@@ -19,8 +19,13 @@ pub fn remember(recent: Recent, window: Window?) -> Recent {
   [recent[1], recent[2], recent[3], window]
 }
 
-// What one source gave in a round. `window` is none if it was off, or missed a capture.
-pub data Reading { window: Window?, recent: Recent = [none; recent_rounds] }
+// What one source gave in a round. `window` is none if it was off, or missed a capture. `landmark`
+// is the window that last made it healthy, however long ago.
+pub data Reading {
+  window: Window?,
+  recent: Recent = [none; recent_rounds],
+  landmark: Window? = none,
+}
 
 // The window just before, in which a run or a pattern may have begun.
 pub fn Reading.previous(self) -> Window? { @recent[recent_rounds - 1] }
