@@ -1,4 +1,5 @@
 import cores
+import runtime
 import sim
 import ./simulated { Cure, Defect, SimulatedBoard }
 import ./board { power_bit }
@@ -1072,4 +1073,78 @@ test "an outage doesn't wake the reads that wait it out" {
       begin_outage(cause)
     }),
   )
+}
+
+// Runs the driver for up to `time`, and returns the message of the panic that stopped it, if one
+// did.
+fn panic_of_run(time: Duration) -> Text? {
+  tasks.isolated(() => tasks.limit_waits(time, () => run())) catch tasks.StopReport(_) {
+    return runtime.last_stop()?.message
+  }
+
+  none
+}
+
+// A board that mustn't be used.
+type Untouchable {}
+
+Untouchable is Board {
+  fn source_count(self) -> Size { panic("the board was used") }
+  fn write_control(self, _source: Size, _value: u32) { panic("the board was used") }
+  fn capture(self) { panic("the board was used") }
+  fn read_status(self, _source: Size) -> u32 { panic("the board was used") }
+  fn read_data(self, _source: Size) -> u64 { panic("the board was used") }
+}
+
+fn expect_second_run_refused() {
+  start = Clock.monotonic()
+  message = with Board = Untouchable {} { panic_of_run(1s) }
+  expect message == "this pool already has a driver" and Clock.monotonic() == start
+}
+
+test "a second run on a pool is refused, and the first goes on undisturbed" {
+  sim.allow_panics(2)
+  with Pool = Reserve.new(4096) {
+    tasks.cancel_when(
+      () => {
+        wait_for_healthy(0)
+        _ = tasks.all(
+          () => {
+            wait_until_dealt(1)
+            for _ in 0..2 { expect_second_run_refused() }
+            wait_until_dealt(Pool.shares.promised + 1)
+            expect Pool.status().sources == sound and Pool.watchers.size == 1
+            Pool.retire(0)
+          },
+          () => time_of_outage(1),
+        )
+
+        _ = Pool.flush()
+        expect read(2, 100_000, 1s) fails :timed_out
+      },
+      () => with Board = SimulatedBoard.new([50], 1) { run() },
+    )
+
+    Pool.reinstate(0)
+    expect_new_run_accepted()
+  }
+}
+
+fn expect_new_run_accepted() {
+  _ = Pool.flush()
+  tasks.cancel_when(
+    () => expect read(2, 32, 1s).size == 32,
+    () => with Board = SimulatedBoard.new([50], 1) { run() },
+  )
+}
+
+test "a new run is accepted once a panic has stopped the first" with Pool = Reserve.new(4096) {
+  sim.allow_panics(1)
+  if each(true, false) {
+    _ = tasks.all(() => run_briefly(panics: true), () => read(1, 1 << 40, 1s) catch _ { [] })
+  } else {
+    with Board = Untouchable {} { expect panic_of_run(1s) == "the board was used" }
+  }
+
+  expect_new_run_accepted()
 }
