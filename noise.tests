@@ -1148,3 +1148,41 @@ test "a new run is accepted once a panic has stopped the first" with Pool = Rese
 
   expect_new_run_accepted()
 }
+
+type Slot = Int where 0 <= it < 3
+
+// A run that starts at one of three moments, and lasts past up to two of the later ones.
+data Shift { slot: Slot, overrun: Slot, panics: Bool }
+
+fn Shift.covers(self, slot: Slot) -> Bool { @slot <= slot <= @slot + @overrun }
+
+// Returns whether the run was accepted.
+fn Shift.work(self) -> Bool {
+  _ = tasks.sleep(20ms * @slot)
+  tasks.isolated(
+    () => tasks.cancel_when(
+      () => {
+        _ = tasks.sleep(20ms * @overrun + 15ms)
+        if @panics { panic("a bug in the driver's program") }
+      },
+      () => with Board = SimulatedBoard.new([50], 1) { run() },
+    )
+  ) catch tasks.StopReport(_) {
+    return runtime.last_stop()?.message != "this pool already has a driver"
+  }
+
+  true
+}
+
+test "whenever runs start on several cores, and however they end, the pool has exactly one" (
+  shifts: [Shift; 3],
+) {
+  sim.allow_panics(3)
+  simulate(only: [], () => {
+    sim.set_max_delay(0s)  // Or a run could end late, when the next has been refused.
+    accepted = cores.map(shifts, shift => if shift.work() { some(shift) } else { none })
+    for shift in shifts {
+      expect accepted.count(other => other is some(running) and running.covers(shift.slot)) == 1
+    }
+  })
+}
