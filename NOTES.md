@@ -17,6 +17,7 @@
 11. Once I've flushed, no read that wasn't yet filled gets a bit that was captured before, whatever happens on another core.
 12. With `fail_in_outage`, I'm never left waiting through an outage, even one that begins on another core just as I start to wait.
 13. Reads without `fail_in_outage` take no notice of an outage, and are no slower for the option.
+14. A pool never has two drivers at once, whatever happens on another core.
 
 ## Other rules
 - Every source is compared with every other, and both sources of a correlated pair fail, even if one is plainly later.
@@ -42,6 +43,7 @@
 - A read with `fail_in_outage` that's made during an outage fails at once with `:no_healthy_source`, whatever its timeout, unless it can have its bytes at once. In a canceled task, it fails as canceled instead.
 - One that's waiting when an outage begins fails then, whether the last healthy source fails or is retired, or the driver stops, even by a panic. What was dealt to it passes on, as when a read times out.
 - As at a timeout, one that has been filled by the time its task next runs gets its bytes, even if they came from another that gave up in the same outage.
+- A run on a pool that already has one panics at once with "this pool already has a driver", even in a canceled task, and touches neither its board nor the pool. Of two that start together, exactly one runs. Once a run has ended, however it ended, another may start.
 - Stopping the driver doesn't fail the other reads that are waiting, since it can be run again.
 - If a panic stops the driver's task, the status shows no sources, but they stay powered until a driver is next started.
 - Retiring, reinstating and flushing never wait for the driver, and the status shows them at once.

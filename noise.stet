@@ -113,8 +113,9 @@ pub fn read(
   fail if met_outage { :no_healthy_source } else { :timed_out }
 }
 
-// However a run ends, even if its task is stopped, the pool no longer shows its sources.
-unique type Reporting {} cleanup Pool.end_run()
+// However a run ends, even if its task is stopped, the pool no longer shows its sources, and
+// another run may start.
+unique type Run { id: RunId } cleanup Pool.end_run(id)
 
 // The driver only hears of a retirement between rounds. This keeps the round that's under way from
 // ending that source's rest by switching it on.
@@ -134,7 +135,17 @@ Interlock is Board {
 //
 // It polls without a break while bytes are wanted and coming. Otherwise it waits for `pause`
 // between rounds, so the sources go on being tested and restarted when nobody is reading.
+//
+// It panics at once if another run on the same pool hasn't ended.
 pub fn run(pause: Duration = 10ms) uses Pool, Board, tasks {
+  // It only uses the board or feeds the pool while it's the pool's driver.
+  claim before Driver.new() { is_driving() }
+  claim before Pool.take_orders() { is_driving() }
+  claim before Driver.poll(_) { is_driving() }
+  claim before Pool.deposit(_, _) { is_driving() }
+  claim before Driver.stop(_) { is_driving() }
+  claim never uses Board except [Driver.new, Driver.obey, Driver.poll, Driver.stop]
+
   // Only what a poll returned goes into the pool, and only once.
   claim before Pool.deposit(bytes, _) {
     last Driver.poll returned polled
@@ -158,7 +169,10 @@ pub fn run(pause: Duration = 10ms) uses Pool, Board, tasks {
   claim Driver.stop called
   claim before Driver.poll(_) { Driver.stop never called }
 
-  _reporting = Reporting {}
+  // This is made first, so that no stop can come between taking the pool and arranging to leave it.
+  this_run = Run { id: Notify.new() }
+  if not Pool.begin_run(this_run.id) { panic("this pool already has a driver") }
+
   var running = Driver.new()
   while tasks.yield_now() {
     orders = Pool.take_orders()
@@ -177,3 +191,5 @@ pub fn run(pause: Duration = 10ms) uses Pool, Board, tasks {
 
   running.stop()
 }
+
+spec fn is_driving() -> Bool { Pool.begin_run returned true and Pool.end_run never called }

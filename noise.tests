@@ -973,7 +973,11 @@ fn begin_outage(cause: Cause) {
   match cause {
     :failure | :failure_after_flush => Pool.deposit([], [Health {}])
     :retirement => Pool.retire(0) catch _ { panic("the pool shows a source 0") }
-    :stop => Pool.end_run()
+    :stop => {
+      id = Notify.new()
+      expect Pool.begin_run(id)
+      Pool.end_run(id)
+    }
   }
 }
 

@@ -2,6 +2,9 @@
 
 part of noise
 
+// Nothing waits on it. It's just a key that no other run has.
+type RunId = Notify
+
 // All the bytes are in one list, which only `deposit` adds to, and a reader's are removed as it
 // gets them, or at a flush. They're taken from the end, since the order of random bytes doesn't
 // matter. The type is unique because a copy would give them out again.
@@ -11,7 +14,8 @@ pub unique port type Reserve {
   capacity: Size,
   shares: Shares = Shares.new(),
   controls: Controls = Controls.new(),
-  low: Notify,  // Wakes the driver.
+  low: Notify,         // Wakes the driver.
+  run: RunId? = none,  // The run that drives the pool, if one does.
 
   // The requests that were filled before a flush, with bytes that no other may have.
   set_aside: Map<Ticket, List<u8>> = Map(),
@@ -60,6 +64,9 @@ pub unique port type Reserve {
   // A closed ticket stays closed, and only collecting or withdrawing a request ends it.
   claim every method { keeps_closed(old self, self) }
   claim every method except [finish, collect, withdraw] { keeps_open(old self, self) }
+
+  // A run has the pool until it ends.
+  claim every method except [begin_run, end_run] { @run == old @run }
 
   // No request is left watching for an outage that has begun.
   claim every method {
@@ -143,6 +150,7 @@ spec fn keeps_other_watches(before: Reserve, after: Reserve, ticket: Ticket) -> 
 // request may be larger than that.
 pub fn Reserve.new(capacity: Size) -> Reserve uses tasks {
   claim result.bytes.is_empty() and result.is_settled() and result.has_announced()
+  claim result.run is none
 
   Reserve { capacity, low: Notify.new() }
 }
@@ -205,6 +213,17 @@ internal fn Reserve.is_in_outage(self) -> Bool {
   @controls.is_in_outage()
 }
 
+// Returns false if the pool already has a driver. That's one call of the pool, or two cores could
+// both find that it has none.
+internal fn Reserve.begin_run(edit self, id: RunId) -> Bool {
+  claim result == (old @run is none)
+  claim if result { @run == id } else { identical(self, old self) }
+
+  if @run is not none { return false }
+  @run = id
+  true
+}
+
 // Begins a round. The driver has to carry the orders out before it captures anything.
 internal fn Reserve.take_orders(edit self) -> Orders {
   claim identical(result, old @controls.due)
@@ -231,7 +250,12 @@ internal fn Reserve.deposit(edit self, bytes: [u8], take health: List<Health>) u
   @settle(bytes.size)
 }
 
-internal fn Reserve.end_run(edit self) uses tasks {
+// Does nothing for a run that was refused, or has already ended.
+internal fn Reserve.end_run(edit self, id: RunId) uses tasks {
+  claim if old @run == id { @run is none } else { identical(self, old self) }
+
+  if @run != id { return }
+  @run = none
   @controls.end_run()
   @announce_any_outage()
 }

@@ -265,7 +265,9 @@ test "the pool agrees with a slow model about who gets the spare bytes and the n
         _ = Pool.take_orders()
       }
       :end_run => {
-        Pool.end_run()
+        id = Notify.new()
+        expect Pool.begin_run(id)
+        Pool.end_run(id)
         model.show(is_healthy: false)
       }
     }
