@@ -1190,3 +1190,26 @@ test "whenever runs start on several cores, and however they end, the pool has e
     }
   })
 }
+
+// The driver needs 8 rounds to give a byte, and has no pause, so each try only has to let it run.
+test "however reads are refused, those who do nothing but ask again get their bytes" (
+  timeout_us: i8,
+  fail_in_outage: Bool,
+  is_canceled: Bool,
+  others: Slot,
+) {
+  timeout = 1us * Int(timeout_us)
+  tasks.cancel_when(
+    () => tasks.each_index(1 + others, reader => {
+      deadline = if is_canceled { 0s } else { forever }
+      tasks.limit_waits(deadline, () => {
+        var tries = 0
+        while (read(reader, 32, timeout, fail_in_outage) catch _ { [] }).is_empty() {
+          tries += 1
+          expect tries < 100
+        }
+      })
+    }),
+    () => with Board = SimulatedBoard.new([50], 1) { run(pause: 0s) },
+  )
+}
