@@ -18,6 +18,7 @@
 12. With `fail_in_outage`, I'm never left waiting through an outage, even one that begins on another core just as I start to wait.
 13. Reads without `fail_in_outage` take no notice of an outage, and are no slower for the option.
 14. A pool never has two drivers at once, whatever happens on another core.
+15. However eagerly I retry refused reads, the driver still runs.
 
 ## Other rules
 - Every source is compared with every other, and both sources of a correlated pair fail, even if one is plainly later.
@@ -36,6 +37,7 @@
 - The reserve's spare bytes only go to a request that they complete, whether or not a source is healthy. One that has to wait has none of them set aside, and the status goes on showing them as available.
 - A reader with no request waiting gets its bytes at once if that many are spare, even while others wait, and even with a timeout of `0s`. A read of 0 bytes always succeeds.
 - A read with any timeout above zero waits, unless it fails in an outage as below. One with `0s` holds nobody up.
+- A read that's refused at once, even as canceled, may let other tasks on its core run before it fails, but doesn't wait for the clock. Its answer is settled before that, so bytes that come meanwhile are for the next try.
 - New bytes are dealt equally among the waiting readers, and so are those of a request that gives up. They only go to the reserve once nobody waits, as far as there's room. What was dealt to a request stays with it until it's filled or gives up, or I flush.
 - After those bytes are dealt, or a request gives up, a reader's oldest waiting request is filled if the spare bytes cover what it still lacks. If several could be, the one made first is, and this repeats until none can be.
 - A request that's filled but never collected, because a panic stopped its reader, counts as giving up. All its bytes are dealt to those who wait, unless it was filled before a flush, in which case they're discarded.

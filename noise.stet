@@ -43,6 +43,8 @@ unique type Waiting { ticket: Ticket } cleanup Pool.withdraw(ticket)
 // With `fail_in_outage`, it fails with `:no_healthy_source` rather than wait while the status shows
 // no healthy source. That includes a run's first rounds, so leave it off for a program's first
 // read.
+//
+// A refusal lets other tasks run, so it's safe to retry at once.
 pub fn read(
   reader: Reader,
   count: Size,
@@ -97,9 +99,9 @@ pub fn read(
   // spare, before the outage began.
   gives_up = fail_in_outage and Pool.is_in_outage()
   if Pool.take_available(reader, count) is some(bytes) { return bytes }
-  if tasks.is_canceled() { fail :canceled }
-  if gives_up { fail :no_healthy_source }
-  if timeout <= 0s { fail :timed_out }
+  if tasks.is_canceled() { refuse(:canceled) }
+  if gives_up { refuse(:no_healthy_source) }
+  if timeout <= 0s { refuse(:timed_out) }
 
   waiting = Waiting { ticket: Pool.request(reader, count) }
   if fail_in_outage { Pool.watch_for_outage(waiting.ticket) }
@@ -111,6 +113,13 @@ pub fn read(
   if Pool.finish(waiting.ticket) is some(bytes) { return bytes }
   if tasks.is_canceled() { fail :canceled }
   fail if met_outage { :no_healthy_source } else { :timed_out }
+}
+
+// Fails a read that hasn't waited. Tasks only switch at a wait, so without this one, a reader who
+// retries at once would keep a driver on its core from ever running.
+fn refuse(error: ReadError) -> never fails ReadError {
+  _ = tasks.yield_now()
+  fail error
 }
 
 // However a run ends, even if its task is stopped, the pool no longer shows its sources, and
