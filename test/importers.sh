@@ -94,6 +94,44 @@ END
   'out of service: no noise source is healthy' 'sent 10000 bytes' \
   'out of service: no noise source is healthy'
 
+# That program still has the example for a pair, so these tests can time it on a simulated clock.
+cat > src/main.tests <<'END'
+with Pool = Reserve.new(4096)
+
+fn beside_follower(is_mended: Bool, work: fn()) {
+  var pair = SimulatedBoard.new([50, 50], seed: 1)
+  cure: simulated.Cure = if is_mended { :at(3200) } else { :incurable }
+  pair.add_defect(Defect { source: 1, symptom: :following(0, 16), cure })
+  tasks.cancel_when(work, () => with Board = copy pair { noise.run() })
+}
+
+fn use_example(times: Int) {
+  for _ in 0..times {
+    break_up_pairs()
+    _ = tasks.sleep(10ms)
+  }
+}
+
+test "a follower that I reinstate is only retired again if it fails again" {
+  is_mended = each(true, false)
+  beside_follower(is_mended, () => {
+    use_example(100)
+    expect Pool.status().retired == [1]
+    failures = Pool.status().sources[1].failures
+    Pool.reinstate(1)
+    use_example(100)
+    health = Pool.status().sources[1]
+    if is_mended {
+      expect health.state is :healthy and health.failures == failures
+    } else {
+      expect health.state is :retired and health.failures > failures
+    }
+  })
+}
+END
+stet test
+rm src/main.tests
+
 # A driver that's polled, with no pool.
 expect_lines '7 polls: 0 bytes, [healthy, healthy]' 'the eighth: 846 bytes' <<'END'
 import local/noise/board { Board }
