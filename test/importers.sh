@@ -128,6 +128,41 @@ test "a follower that I reinstate is only retired again if it fails again" {
     }
   })
 }
+
+type Rounds = Int where 0 <= it <= 40
+type Step = use_example(Rounds) | look_away(Rounds) | retire | reinstate
+
+test "whatever I do, the example retires a source only for a new failure, and does so in the end" (
+  is_mended: Bool,
+  steps: [Step; 8],
+) {
+  beside_follower(is_mended, () => {
+    var forgiven = 0
+    for step in steps {
+      was_retired = not Pool.status().retired.is_empty()
+      match step {
+        :use_example(times) => {
+          use_example(times)
+          if not was_retired and not Pool.status().retired.is_empty() {
+            expect Pool.status().retired == [1] and Pool.status().sources[1].failures > forgiven
+          }
+        }
+        :look_away(rounds) => _ = tasks.sleep(10ms * rounds)
+        :retire => {
+          Pool.retire(1) catch _ { panic("the board has a source 1") }
+          use_example(1)
+        }
+        :reinstate => if was_retired {
+          forgiven = Pool.status().sources[1].failures
+          Pool.reinstate(1)
+        }
+      }
+    }
+
+    use_example(300)
+    expect is_mended or Pool.status().retired == [1]
+  })
+}
 END
 stet test
 rm src/main.tests
