@@ -54,7 +54,8 @@ example 1 | expect_lines 'got 32 bytes'
   cat <<'END'
 
 fn operate() {
-  while Pool.status().available == 0 and tasks.sleep(1ms) is :woke { break_up_pairs() }
+  var counts = Map<Int, Size>()
+  while Pool.status().available == 0 and tasks.sleep(1ms) is :woke { break_up_pairs(edit counts) }
   Console.print("retired {Pool.status().retired}")
   distrust(2)
   distrust(0)
@@ -105,9 +106,9 @@ fn beside_follower(is_mended: Bool, work: fn()) {
   tasks.cancel_when(work, () => with Board = copy pair { noise.run() })
 }
 
-fn use_example(times: Int) {
+fn use_example(edit counts: Map<Int, Size>, times: Int) {
   for _ in 0..times {
-    break_up_pairs()
+    break_up_pairs(edit counts)
     _ = tasks.sleep(10ms)
   }
 }
@@ -115,11 +116,12 @@ fn use_example(times: Int) {
 test "a follower that I reinstate is only retired again if it fails again" {
   is_mended = each(true, false)
   beside_follower(is_mended, () => {
-    use_example(100)
+    var counts = Map<Int, Size>()
+    use_example(edit counts, 100)
     expect Pool.status().retired == [1]
     failures = Pool.status().sources[1].failures
     Pool.reinstate(1)
-    use_example(100)
+    use_example(edit counts, 100)
     health = Pool.status().sources[1]
     if is_mended {
       expect health.state is :healthy and health.failures == failures
@@ -137,12 +139,12 @@ test "whatever I do, the example retires a source only for a new failure, and do
   steps: [Step; 8],
 ) {
   beside_follower(is_mended, () => {
-    var forgiven = 0
+    var counts = Map<Int, Size>(), forgiven = 0
     for step in steps {
       was_retired = not Pool.status().retired.is_empty()
       match step {
         :use_example(times) => {
-          use_example(times)
+          use_example(edit counts, times)
           if not was_retired and not Pool.status().retired.is_empty() {
             expect Pool.status().retired == [1] and Pool.status().sources[1].failures > forgiven
           }
@@ -150,7 +152,7 @@ test "whatever I do, the example retires a source only for a new failure, and do
         :look_away(rounds) => _ = tasks.sleep(10ms * rounds)
         :retire => {
           Pool.retire(1) catch _ { panic("the board has a source 1") }
-          use_example(1)
+          use_example(edit counts, 1)
         }
         :reinstate => if was_retired {
           forgiven = Pool.status().sources[1].failures
@@ -159,12 +161,12 @@ test "whatever I do, the example retires a source only for a new failure, and do
       }
     }
 
-    use_example(300)
+    use_example(edit counts, 300)
     expect is_mended or Pool.status().retired == [1]
   })
 }
 END
-stet test
+stet test --thorough
 rm src/main.tests
 
 # A driver that's polled, with no pool.
