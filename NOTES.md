@@ -1,7 +1,7 @@
 # Notes
 
 ## Open questions about the spec
-- Should a read with `fail_in_outage` be refused in an outage even if the spare bytes could complete it? The ticket says that a read made during an outage fails at once, but rule 7 says that I'm not refused then, and the ticket doesn't name that rule. For now rule 7 wins, and the read gets its bytes.
+- Was "programs that build today still do" meant for the two new faults too? It's said of refusing a second run, where it holds. But each new fault is a new case of `Fault`, so a program that matches every case with no `else` needs two more arms.
 
 ## Rules that must always hold
 1. I never get a bit from a window that breaks one of the tests in README.md's table, or that hasn't been tested yet.
@@ -10,7 +10,7 @@
 4. A source that sticks, repeats, replays its start or follows another is taken out of use, restarted, and tested again before I get its bits, except that one which I've retired isn't restarted. That holds within the limits of the search for copies, which README.md gives under "How it works".
 5. A source with a steady bias toward 0 or 1 doesn't make my bytes favor either.
 6. While I wait, I get as many of the new bytes as any other reader, however much they ask for, so no stream of small reads can starve me.
-7. If the spare bytes can complete my oldest request, I'm not kept waiting or refused.
+7. If the spare bytes can complete my oldest request, I'm not kept waiting or refused, even in an outage.
 8. A read of mine that's refused costs the reserve none of its spare bytes, whatever happens on another core.
 9. I can use the whole package from my own program just as README.md says, granting it tasks and nothing more.
 10. Once I've retired a source, it adds no byte until it's reinstated and passes probation, whatever happens on another core.
@@ -24,7 +24,7 @@
 - Every source is compared with every other, and both sources of a correlated pair fail, even if one is plainly later.
 - A window that breaks several tests is given the first of these faults: "gave no samples", "stuck at one value", "too biased", "repeated a pattern", "depended on its own earlier samples", "had a stuck register bit", "biased differently in even and odd samples", and last one that names another source.
 - A repeat is one bit or a pattern. The search for copies, exact or noisy, goes no further than README.md says.
-- A copy's fault names the source that first gave the samples which it matches soonest, even if that source is itself a copy.
+- A copy's fault names a source that gave those samples before it, which needn't be the first to have done so, and may itself be a copy.
 - The search for copies also remembers, for each source, the window that last made it healthy, which is the fourth of that probation. It's treated as a recent window is, so a copy of it fails both sources, if both are running. It's kept through failures, retirements and flushes, until another takes its place or the run ends.
 - A window stays in quarantine until the next one from its source has passed too.
 - A source has 16 rounds after it's powered on to give a whole window, or it fails as silent.

@@ -50,7 +50,7 @@ test "each defect is found in its first round, and a restart brings the source b
   }
 }
 
-test "a copy's fault names the source that first gave the samples" {
+test "a copy's fault names a source that gave the samples before it" {
   var board = SimulatedBoard.new([50, 50, 50], seed: 1)
   board.add_defect(Defect { source: 1, symptom: :following(0, 64), start: 660 })
   board.add_defect(Defect { source: 2, symptom: :following(0, 128), start: 670 })
@@ -73,6 +73,19 @@ test "a copy's fault names another copy, if that's the one it matches soonest" {
     expect driver.health().map(health => health.failures) == [1, 1, 1]
     expect driver.health().map(health => health.last_fault)
       == [some(:correlated(1)), some(:correlated(0)), some(:correlated(1))]
+  }
+}
+
+test "the source that a copy's fault names needn't be the first that gave the samples" {
+  var board = SimulatedBoard.new([50, 50, 50, 50], seed: 1)
+  board.add_defect(Defect { source: 2, symptom: :following(0, 0), start: 576 })
+  board.add_defect(Defect { source: 1, symptom: :following(0, 4096), start: 640 })
+  board.add_defect(Defect { source: 3, symptom: :following(2, 8192), start: 704 })
+  with Board = take board {
+    var driver = Driver.new()
+    driver.retire(0)
+    _ = driver.run(12)
+    expect driver.health()[3].last_fault == some(:correlated(1))
   }
 }
 

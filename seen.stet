@@ -58,7 +58,7 @@ pub inline fn Seen.add(edit self, word: u64, source: Size) {
   @entries.push(Entry { word, source })
 }
 
-// Returns the first source that gave a word like `samples`.
+// Returns a source that gave a word like `samples`, which needn't be the first to have done so.
 pub inline fn Seen.source_of(self, samples: u64) -> Size? {
   claim (result is not none) == @has(samples)
 
