@@ -1,4 +1,3 @@
-import arrays
 import random
 import ./samples { random_bits, random_window, window_of }
 
@@ -105,15 +104,19 @@ fn alternating_window() -> Window {
   window_of(List.filled_by(window_bits, i => halves[i % 2][i]))
 }
 
+fn with_bits_set(take window: Window, bits: u64) -> Window {
+  for edit word in window { word |= bits }
+  window
+}
+
 test "a stuck bit comes before an alternation, and both before a fault that names another source" {
   alternating = alternating_window()
-  stuck = arrays.map(alternating, word => word | 1)
+  stuck = with_bits_set(alternating, 1)
   expect screen_windows([stuck, alternating]) == [some(:stuck_bit), some(:alternating)]
 }
 
 test "a source's other faults of its own come before a stuck bit or an alternation" {
-  window = arrays.map(alternating_window(), word => word | 1)
+  window = with_bits_set(alternating_window(), 1)
   expect screen([after(window, window)]) == [some(:repeating)]
-  expect screen_windows([arrays.map(window, word => word | 0x5555_5555_5555_5555)])
-    == [some(:self_correlated)]
+  expect screen_windows([with_bits_set(window, 0x5555_5555_5555_5555)]) == [some(:self_correlated)]
 }
