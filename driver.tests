@@ -1,13 +1,14 @@
-import ./samples { bits_of, plain_chi_square, random_bits, random_window, window_of, words_of }
+import ./samples {
+  bits_of, interleave, plain_chi_square, random_bits, random_window, window_of, words_of,
+}
 import ./simulated { Cure, Defect, Delay, Period, SimulatedBoard, Symptom }
+import ./tests/boards {
+  Control, board_of, captures_per_round, controls_of, following_pair, sound_pair,
+}
 import ./window { window_bits }
 
-const captures_per_round = 64
-
 fn board_with(defects: [Defect], seed: Int = 1) -> SimulatedBoard {
-  var board = SimulatedBoard.new([50, 65, 35], seed)
-  for defect in defects { board.add_defect(defect) }
-  board
+  board_of([50, 65, 35], defects, seed)
 }
 
 fn Driver.run(edit self, rounds: Int) -> List<u8> {
@@ -51,10 +52,12 @@ test "each defect is found in its first round, and a restart brings the source b
 }
 
 test "a copy's fault names a source that gave the samples before it" {
-  var board = SimulatedBoard.new([50, 50, 50], seed: 1)
-  board.add_defect(Defect { source: 1, symptom: :following(0, 64), start: 660 })
-  board.add_defect(Defect { source: 2, symptom: :following(0, 128), start: 670 })
-  with Board = take board {
+  defects = [
+    Defect { source: 1, symptom: :following(0, 64), start: 660 },
+    Defect { source: 2, symptom: :following(0, 128), start: 670 },
+  ]
+
+  with Board = board_of([50, 50, 50], defects) {
     var driver = Driver.new()
     _ = driver.run(11)
     expect driver.health().map(health => health.failures) == [1, 1, 1]
@@ -64,10 +67,12 @@ test "a copy's fault names a source that gave the samples before it" {
 }
 
 test "a copy's fault names another copy, if that's the one it matches soonest" {
-  var board = SimulatedBoard.new([50, 50, 50], seed: 1)
-  board.add_defect(Defect { source: 1, symptom: :following(0, 74), start: 660 })
-  board.add_defect(Defect { source: 2, symptom: :following(0, 138), start: 670 })
-  with Board = take board {
+  defects = [
+    Defect { source: 1, symptom: :following(0, 74), start: 660 },
+    Defect { source: 2, symptom: :following(0, 138), start: 670 },
+  ]
+
+  with Board = board_of([50, 50, 50], defects) {
     var driver = Driver.new()
     _ = driver.run(11)
     expect driver.health().map(health => health.failures) == [1, 1, 1]
@@ -77,11 +82,13 @@ test "a copy's fault names another copy, if that's the one it matches soonest" {
 }
 
 test "the source that a copy's fault names needn't be the first that gave the samples" {
-  var board = SimulatedBoard.new([50, 50, 50, 50], seed: 1)
-  board.add_defect(Defect { source: 2, symptom: :following(0, 0), start: 576 })
-  board.add_defect(Defect { source: 1, symptom: :following(0, 4096), start: 640 })
-  board.add_defect(Defect { source: 3, symptom: :following(2, 8192), start: 704 })
-  with Board = take board {
+  defects = [
+    Defect { source: 2, symptom: :following(0, 0), start: 576 },
+    Defect { source: 1, symptom: :following(0, 4096), start: 640 },
+    Defect { source: 3, symptom: :following(2, 8192), start: 704 },
+  ]
+
+  with Board = board_of([50, 50, 50, 50], defects) {
     var driver = Driver.new()
     driver.retire(0)
     _ = driver.run(12)
@@ -103,7 +110,7 @@ test "a board whose sources are all bad gives nothing, and keeps being retried" 
   }
 }
 
-test "a board with no sources gives nothing" with Board = SimulatedBoard.new([], 1) {
+test "a board with no sources gives nothing" with Board = board_of([]) {
   var driver = Driver.new()
   expect driver.run(10).is_empty() and driver.health().is_empty()
 }
@@ -321,19 +328,6 @@ test "a source that's off is ignored, even if it says that it's ready" {
   }
 }
 
-fn sound_pair() -> SimulatedBoard { SimulatedBoard.new([50, 50], seed: 1) }
-
-fn following_pair(delay: Delay = 16, start: Size = 0) -> SimulatedBoard {
-  var board = sound_pair()
-  board.add_defect(Defect { source: 1, symptom: :following(0, delay), start })
-  board
-}
-
-// What has been written to a source's control register.
-fn controls_of(source: Size) -> List<u32> {
-  Board.write_control.calls.filter(call => call.args.source == source).map(call => call.args.value)
-}
-
 test "a source and its follower keep failing, and give nothing" with Board = following_pair() {
   var driver = Driver.new()
   expect driver.run(200).is_empty()
@@ -468,13 +462,12 @@ test "what was flushed is still searched for copies" {
 }
 
 type Number = Int where 0 <= it < 3
-type Control = retire(Number) | reinstate(Number) | flush
 type Gap = Int where 0 <= it <= 6
 
 // Every source is sound. So its bytes begin with the window of its seventh round after it was new
 // or reinstated, and each window comes out a round late.
 test "the bytes are just those of the windows that no control shut out" (
-  steps: [(Control, Gap); 10],
+  steps: [(Control<Number>, Gap); 10],
 ) {
   raw = with Board = board_with([]) { raw_rounds(steps.sum(((_, gap)) => gap)) }
   with Board = board_with([]) {
@@ -551,7 +544,7 @@ fn Driver.record(self) -> (Size, Text) {
   (health.failures, health.last_fault.map(fault => "{fault}") else "")
 }
 
-test "a source whose low byte is stuck gives nothing" with Board = SimulatedBoard.new([50], 1) {
+test "a source whose low byte is stuck gives nothing" with Board = board_of([50]) {
   with Board = StuckBits { mask: 0xff, value: 0x1d } {
     var driver = Driver.new()
     expect driver.run(2000).size == 0
@@ -560,7 +553,7 @@ test "a source whose low byte is stuck gives nothing" with Board = SimulatedBoar
 }
 
 test "a bit that sticks fails the first window that it's stuck throughout" {
-  with Board = SimulatedBoard.new([50], 1) {
+  with Board = board_of([50]) {
     with Board = StuckBits { mask: u64(1) << 63, value: 0, start: 1300 } {
       var driver = Driver.new()
       expect driver.run(21).size == 5869 and driver.record() == (0, "")
@@ -570,7 +563,7 @@ test "a bit that sticks fails the first window that it's stuck throughout" {
   }
 }
 
-test "a source whose bias alternates gives nothing" with Board = SimulatedBoard.new([60, 40], 1) {
+test "a source whose bias alternates gives nothing" with Board = board_of([60, 40]) {
   with Board = Interleaved {} {
     var driver = Driver.new()
     expect driver.run(2000).size == 0
@@ -578,16 +571,14 @@ test "a source whose bias alternates gives nothing" with Board = SimulatedBoard.
   }
 }
 
-test "a steady bias never fails a source" with Board = SimulatedBoard.new([30, 50, 70], 1) {
+test "a steady bias never fails a source" with Board = board_of([30, 50, 70]) {
   var driver = Driver.new()
   expect driver.run(2000).size == 2_283_874
   expect driver.health() == List.filled(3, Health { state: :healthy })
 }
 
 test "a period of 64 fails as a pattern, though it holds every register bit still" {
-  var board = SimulatedBoard.new([50], 1)
-  board.add_defect(Defect { source: 0, symptom: :repeating(64) })
-  with Board = take board {
+  with Board = board_of([50], [Defect { source: 0, symptom: :repeating(64) }]) {
     var driver = Driver.new()
     expect driver.run(2000).size == 0
     expect driver.record() == (15, "repeated a pattern")
@@ -631,10 +622,7 @@ fn skewed_window(skew: Skew, seed: Int) -> Window {
       for capture in 0..window_words { bits[64 * capture + bit] = value != (capture == exception) }
       window_of(bits)
     }
-    :alternating(even, odd) => {
-      halves = [random_bits(seed, even), random_bits(~seed, odd)]
-      window_of(List.filled_by(window_bits, i => halves[i % 2][i]))
-    }
+    :alternating(even, odd) => interleave(random_bits(seed, even), random_bits(~seed, odd))
   }
 }
 

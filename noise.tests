@@ -1,18 +1,9 @@
 import cores
 import runtime
 import sim
-import ./simulated { Cure, Defect, SimulatedBoard }
+import ./simulated { Defect }
 import ./board { power_bit }
-
-// Both sources stick from the capture `start`.
-fn failing_board(start: Size, cure: Cure) -> SimulatedBoard {
-  var board = SimulatedBoard.new([50, 60], 1)
-  for source in 0..2 {
-    board.add_defect(Defect { source, symptom: :stuck(false), start, cure })
-  }
-
-  board
-}
+import ./tests/boards { Control, board_of, controls_of, failing_board, following_pair, sound_pair }
 
 fn has_no_duplicates(replies: [List<u8>]) -> Bool {
   var seen = Set<u64>()
@@ -31,7 +22,7 @@ test "a read waits for the sources to start, and may be larger than the reserve"
   bytes = tasks.cancel_when(
     () => read(1, 5000, 1s),
     () => {
-      with Board = SimulatedBoard.new([50, 60], 1) { run() }
+      with Board = board_of([50, 60]) { run() }
     },
   )
 
@@ -40,7 +31,7 @@ test "a read waits for the sources to start, and may be larger than the reserve"
 }
 
 test "the sources are off once the driver is stopped, whatever it was doing" {
-  with Board = SimulatedBoard.new([50, 60], 1) {
+  with Board = board_of([50, 60]) {
     // It's waiting for them to warm up, or for room in the reserve.
     tasks.limit_waits(each(15ms, 305ms), () => run())
     for _ in 0..=simulated.warm_up_captures { Board.capture() }
@@ -51,7 +42,7 @@ test "the sources are off once the driver is stopped, whatever it was doing" {
 test "a read that's waiting when the driver stops is filled when it's run again" {
   bytes = tasks.cancel_when(
     () => read(1, 5000, forever),
-    () => with Board = SimulatedBoard.new([50, 60], 1) {
+    () => with Board = board_of([50, 60]) {
       tasks.limit_waits(25ms, () => run())
       _ = tasks.sleep(1h)
       run()
@@ -77,13 +68,12 @@ test "when every source has failed, the reserve is used up and then reads fail" 
       expect read(1, 256, 0s).size == 256
       expect read(1, 1, 500ms) fails :timed_out
     },
-    () => with Board = failing_board(640, :incurable) { run() },
+    () => with Board = failing_board([50, 60], start: 640) { run() },
   )
 }
 
 test "the status shows a failure while the other source keeps the bytes coming" {
-  var board = SimulatedBoard.new([50, 60], 1)
-  board.add_defect(Defect { source: 1, symptom: :stuck(true), start: 640 })
+  board = board_of([50, 60], [Defect { source: 1, symptom: :stuck(true), start: 640 }])
   tasks.cancel_when(
     () => {
       _ = read(1, 5000, 1s)
@@ -97,7 +87,7 @@ test "the status shows no sources once a panic has stopped the driver" {
   sim.allow_panics(1)
   tasks.isolated(() => {
     _ = tasks.all(
-      () => with Board = SimulatedBoard.new([50], 1) { run() },
+      () => with Board = board_of([50]) { run() },
       () => {
         _ = tasks.sleep(105ms)
         panic("a bug in the driver's program")
@@ -114,7 +104,7 @@ test "a read that waits out a failure gets its bytes" {
       expect read(1, 10_000, forever).size == 10_000
       expect Pool.status().sources.all(health => health.failures > 1)
     },
-    () => with Board = failing_board(640, :at(1500)) { run() },
+    () => with Board = failing_board([50, 60], start: 640, cure: :at(1500)) { run() },
   )
 }
 
@@ -126,7 +116,7 @@ fn while_driver_pauses(work: fn()) {
       expect Pool.status().available == 256
       work()
     },
-    () => with Board = SimulatedBoard.new([50, 60], 1) { run(pause: 1h) },
+    () => with Board = board_of([50, 60]) { run(pause: 1h) },
   )
 }
 
@@ -166,7 +156,7 @@ Stopwatch is Board {
 }
 
 test "there's one round in each pause, while the reserve is full or no bytes are coming" {
-  with Board = SimulatedBoard.new([each(50, 100)], 1) {
+  with Board = board_of([each(50, 100)]) {
     with Board = Stopwatch {} {
       tasks.limit_waits(205ms, () => run())
       expect Board.starts.size == 21
@@ -252,7 +242,7 @@ test "readers who act at once, with some giving up, never share a byte" {
 
         read(task % 3, 150, forever) + read(task % 3, 50, forever)
       }),
-      () => with Board = SimulatedBoard.new([50], 1) { run() },
+      () => with Board = board_of([50]) { run() },
     )
 
     expect replies[..4].all(bytes => bytes.size == 200)
@@ -322,7 +312,7 @@ test "a request that waits out an outage leaves the reserve to other readers" {
           () => expect read(1, 5000, forever) fails :canceled,
         )
       },
-      () => with Board = failing_board(1280, :incurable) { run() },
+      () => with Board = failing_board([50, 60]) { run() },
     )
   }
 }
@@ -418,7 +408,7 @@ test "a huge read is filled while 50 other readers keep drawing keys" {
           ),
         )
       },
-      () => with Board = SimulatedBoard.new(List.filled(8, simulated.Percent(50)), 1) { run() },
+      () => with Board = board_of([50; 8]) { run() },
     )
 
     expect large.size == 1_000_000 and keys.all(drawn => drawn.size > 100 * 32)
@@ -485,21 +475,14 @@ test "in an outage, the spare bytes only go to reads that return them" (
   })
 }
 
-// Its only source gives 5,447 bytes, and then fails for good.
-fn dying_board() -> SimulatedBoard {
-  var board = SimulatedBoard.new([50], 1)
-  board.add_defect(Defect { source: 0, symptom: :stuck(false), start: 1280 })
-  board
-}
-
-// Runs `work` once that source has failed.
+// Runs `work` once the only source has given its 5,447 bytes, and failed for good.
 fn after_failure(work: fn()) {
   tasks.cancel_when(
     () => {
       while Pool.status().sources.all(health => health.failures == 0) { _ = tasks.sleep(5ms) }
       work()
     },
-    () => with Board = dying_board() { run() },
+    () => with Board = failing_board([50]) { run() },
   )
 }
 
@@ -538,10 +521,9 @@ test "a flush wakes the driver, which doesn't pause until the reserve is full ag
 }
 
 type Number = Int where 0 <= it < 2
-type Control = retire(Number) | reinstate(Number) | flush
 
 // Wraps a board, and uses the pool's controls just before a capture, as another core might.
-type Operator { plan: List<(Size, Control)>, captures: Size = 0 }
+type Operator { plan: List<(Size, Control<Number>)>, captures: Size = 0 }
 
 Operator is Board {
   forward source_count, write_control, read_status, read_data
@@ -563,7 +545,7 @@ Operator is Board {
 
 // What each round gives on a sound pair of sources, with no controls.
 fn bytes_by_round(rounds: Size) -> List<List<u8>> {
-  with Board = SimulatedBoard.new([50, 50], 1) {
+  with Board = sound_pair() {
     var polled = Driver.new()
     List.filled_by(rounds, _ => polled.poll())
   }
@@ -572,28 +554,17 @@ fn bytes_by_round(rounds: Size) -> List<List<u8>> {
 test "a flush discards the round that's under way, and the windows that it captured" {
   // Round 10 would give out the windows of round 9, and round 11 those of round 10.
   expected = bytes_by_round(16)[12..].flat_map(bytes => bytes)
-  plan: List<(Size, Control)> = [(10 * 64 + each(0, 63), :flush)]
+  plan: List<(Size, Control<Number>)> = [(10 * 64 + each(0, 63), :flush)]
   with Pool = Reserve.new(0) {
     bytes = tasks.cancel_when(
       () => read(1, expected.size, 1s),
-      () => with Board = SimulatedBoard.new([50, 50], 1) {
+      () => with Board = sound_pair() {
         with Board = Operator { plan } { run() }
       },
     )
 
     expect bytes == expected
   }
-}
-
-fn following_pair() -> SimulatedBoard {
-  var board = SimulatedBoard.new([50, 50], 1)
-  board.add_defect(Defect { source: 1, symptom: :following(0, 16) })
-  board
-}
-
-// What has been written to a source's control register.
-fn controls_of(source: Size) -> List<u32> {
-  Board.write_control.calls.filter(call => call.args.source == source).map(call => call.args.value)
 }
 
 test "the pool keeps its retirements from before the first run, and between runs" {
@@ -624,10 +595,7 @@ test "with no sources to check it against, the pool accepts any number" {
   for number in [Int.max_value(), -1, 0, -1] { Pool.retire(number) }
   Pool.reinstate(7)
   expect Pool.status().retired == [-1, 0, Int.max_value()]
-  bytes = tasks.cancel_when(
-    () => read(1, 32, 1s),
-    () => with Board = SimulatedBoard.new([50, 50], 1) { run() },
-  )
+  bytes = tasks.cancel_when(() => read(1, 32, 1s), () => with Board = sound_pair() { run() })
 
   expect bytes.size == 32
 }
@@ -658,13 +626,13 @@ test "a retired source keeps its count and last fault, even in a later run" {
       state: driver.State = if is_reinstated { :healthy } else { :retired }
       expect Pool.status().sources == [Health { state: :healthy }, Health { ..failed, state }]
     },
-    () => with Board = SimulatedBoard.new([50, 50], 1) { run() },
+    () => with Board = sound_pair() { run() },
   )
 }
 
 // The pair first fails in round 3.
 test "a failure in the round that's under way doesn't count against a source that's retired" {
-  var plan: List<(Size, Control)> = [(3 * 64 + 1, :retire(1))]
+  var plan: List<(Size, Control<Number>)> = [(3 * 64 + 1, :retire(1))]
   if each(false, true) { plan.push((each(3 * 64 + 2, 4 * 64 + 2), :reinstate(1))) }
   tasks.cancel_when(
     () => for _ in 0..7 {
@@ -679,7 +647,7 @@ test "a failure in the round that's under way doesn't count against a source tha
 }
 
 test "retiring and at once reinstating a source on the pool restarts it" {
-  with Board = SimulatedBoard.new([50, 50], 1) {
+  with Board = sound_pair() {
     with Board = Operator { plan: [(500, :retire(0)), (500, :reinstate(0))] } {
       tasks.limit_waits(305ms, () => run())
     }
@@ -726,15 +694,15 @@ test "once I've retired the only source and flushed on another core, no byte is 
         while Pool.shares.promised < dealt and tasks.yield_now() {}
         shut_out_and_reinstate()
       }),
-      () => with Board = SimulatedBoard.new([50], 1) { run() },
+      () => with Board = board_of([50]) { run() },
     )
   })
 }
 
 // What a reader who waits throughout has been dealt after these rounds. A polled driver follows the
 // plan, with each control at the end of its round.
-fn bytes_under(plan: [(Size, Control)], rounds: Size) -> List<u8> {
-  with Board = SimulatedBoard.new([50, 50], 1) {
+fn bytes_under(plan: [(Size, Control<Number>)], rounds: Size) -> List<u8> {
+  with Board = sound_pair() {
     var polled = Driver.new(), dealt = List<u8>()
     for round in 0..rounds {
       var bytes = polled.poll()
@@ -763,9 +731,9 @@ fn bytes_under(plan: [(Size, Control)], rounds: Size) -> List<u8> {
 type Captures = Int where 0 <= it <= 256
 
 test "controls in the middle of rounds give a reader just what they would on a polled driver" (
-  steps: [(Captures, Control); 6],
+  steps: [(Captures, Control<Number>); 6],
 ) {
-  var plan = List<(Size, Control)>(), at = 5 * 64
+  var plan = List<(Size, Control<Number>)>(), at = 5 * 64
   for (gap, control) in steps {
     at += gap
     plan.push((at, control))
@@ -777,7 +745,7 @@ test "controls in the middle of rounds give a reader just what they would on a p
   with Pool = Reserve.new(0) {
     bytes = tasks.cancel_when(
       () => read(1, expected.size, 1s),
-      () => with Board = SimulatedBoard.new([50, 50], 1) {
+      () => with Board = sound_pair() {
         with Board = Operator { plan } { run() }
       },
     )
@@ -822,7 +790,7 @@ test "a run's first rounds are an outage" {
       expect read_unless_outage(1, 32, 0s) fails :timed_out
       expect read_unless_outage(1, 32).size == 32
     },
-    () => with Board = SimulatedBoard.new([50], 1) { run() },
+    () => with Board = board_of([50]) { run() },
   )
 }
 
@@ -836,8 +804,7 @@ test "an outage doesn't refuse a read that the spare bytes complete" with Pool =
 }
 
 test "neither one failed source nor a flush is an outage" with Pool = Reserve.new(4096) {
-  var board = SimulatedBoard.new([50, 50], 1)
-  board.add_defect(Defect { source: 1, symptom: :stuck(false) })
+  board = board_of([50, 50], [Defect { source: 1, symptom: :stuck(false) }])
   tasks.cancel_when(
     () => {
       wait_for_healthy(0)
@@ -863,7 +830,7 @@ test "a waiting read fails when the last healthy source does, and leaves its byt
         expect Pool.status().sources == [Health { failures: 1, last_fault: :stuck }]
         expect Pool.status().available == 4096
       },
-      () => with Board = dying_board() { run() },
+      () => with Board = failing_board([50]) { run() },
     )
   }
 }
@@ -879,7 +846,7 @@ test "what was dealt to a read that fails in an outage passes to one that waits 
             wait_for_healthy(0)
             expect read_unless_outage(1, 10_000) fails :no_healthy_source
           },
-          () => with Board = dying_board() { run() },
+          () => with Board = failing_board([50]) { run() },
         )
       },
     )
@@ -919,7 +886,7 @@ test "a waiting read fails when I retire the last healthy source on another core
         wait_for_healthy(0)
         expect read_unless_outage(1, 10_000).size == 10_000
       },
-      () => with Board = SimulatedBoard.new([50, 50], 1) { run() },
+      () => with Board = sound_pair() { run() },
     )
   })
 }
@@ -934,7 +901,7 @@ fn run_briefly(panics: Bool) -> MonotonicTime {
         wait_until_dealt(1)
         if panics { panic("a bug in the driver's program") }
       },
-      () => with Board = SimulatedBoard.new([50], 1) { run() },
+      () => with Board = board_of([50]) { run() },
     )
   ) catch tasks.StopReport(_) {}
 
@@ -1126,7 +1093,7 @@ test "a second run on a pool is refused, and the first goes on undisturbed" {
         _ = Pool.flush()
         expect read(2, 100_000, 1s) fails :timed_out
       },
-      () => with Board = SimulatedBoard.new([50], 1) { run() },
+      () => with Board = board_of([50]) { run() },
     )
 
     Pool.reinstate(0)
@@ -1138,7 +1105,7 @@ fn expect_new_run_accepted() {
   _ = Pool.flush()
   tasks.cancel_when(
     () => expect read(2, 32, 1s).size == 32,
-    () => with Board = SimulatedBoard.new([50], 1) { run() },
+    () => with Board = board_of([50]) { run() },
   )
 }
 
@@ -1169,7 +1136,7 @@ fn Shift.work(self) -> Bool {
         _ = tasks.sleep(20ms * @overrun + 15ms)
         if @panics { panic("a bug in the driver's program") }
       },
-      () => with Board = SimulatedBoard.new([50], 1) { run() },
+      () => with Board = board_of([50]) { run() },
     )
   ) catch tasks.StopReport(_) {
     return runtime.last_stop()?.message != "this pool already has a driver"
@@ -1210,6 +1177,6 @@ test "however reads are refused, those who do nothing but ask again get their by
         }
       })
     }),
-    () => with Board = SimulatedBoard.new([50], 1) { run(pause: 0s) },
+    () => with Board = board_of([50]) { run(pause: 0s) },
   )
 }

@@ -32,6 +32,11 @@ pub fn random_window(seed: Int, percent: Int = 50) -> Window {
   window_of(random_bits(seed, percent))
 }
 
+// Takes its even samples from one list, and its odd ones from the other.
+pub fn interleave(even: [Bool], odd: [Bool]) -> Window {
+  window_of(List.filled_by(window_bits, i => if i % 2 == 0 { even[i] } else { odd[i] }))
+}
+
 // Pearson's statistic as a textbook has it: the sum of (observed - expected)^2 / expected.
 pub fn plain_chi_square(a: [Bool], b: [Bool], lag: Int) -> F64 {
   var observed = [[0.0; 2]; 2]

@@ -1,5 +1,5 @@
 import random
-import ./samples { random_bits, random_window, window_of }
+import ./samples { interleave, random_bits, random_window, window_of }
 
 fn screen_windows(windows: [Window]) -> List<Fault?> {
   screen(windows.map(window => Reading { window }))
@@ -99,10 +99,7 @@ test "a copy of the window that made a source healthy fails as a copy of a recen
 }
 
 // Has 60 ones in 100 even samples, and 40 in as many odd ones.
-fn alternating_window() -> Window {
-  halves = [random_bits(1, 60), random_bits(2, 40)]
-  window_of(List.filled_by(window_bits, i => halves[i % 2][i]))
-}
+fn alternating_window() -> Window { interleave(random_bits(1, 60), random_bits(2, 40)) }
 
 fn with_bits_set(take window: Window, bits: u64) -> Window {
   for edit word in window { word |= bits }
