@@ -1,8 +1,10 @@
 import cores
-import runtime
 import sim
 import ./simulated { Defect }
 import ./board { power_bit }
+import ./tests/pool/running {
+  Number, Plan, beside_driver, panic_of, planted_bug, retire, run_under, run_until,
+}
 import ./tests/boards { Control, board_of, controls_of, failing_board, following_pair, sound_pair }
 
 fn has_no_duplicates(replies: [List<u8>]) -> Bool {
@@ -19,13 +21,7 @@ fn has_no_duplicates(replies: [List<u8>]) -> Bool {
 with Pool = Reserve.new(256)
 
 test "a read waits for the sources to start, and may be larger than the reserve" {
-  bytes = tasks.cancel_when(
-    () => read(1, 5000, 1s),
-    () => {
-      with Board = board_of([50, 60]) { run() }
-    },
-  )
-
+  bytes = beside_driver(board_of([50, 60]), () => read(1, 5000, 1s))
   expect bytes.size == 5000 and has_no_duplicates([bytes])
   expect Pool.status().sources.is_empty()
 }
@@ -60,64 +56,43 @@ test "with no driver, only an empty read succeeds" {
 }
 
 test "when every source has failed, the reserve is used up and then reads fail" {
-  tasks.cancel_when(
-    () => {
-      _ = tasks.sleep(300ms)
-      expect Pool.status().sources.all(health => health.last_fault == some(:stuck))
-      expect read(1, 257, 100ms) fails :timed_out
-      expect read(1, 256, 0s).size == 256
-      expect read(1, 1, 500ms) fails :timed_out
-    },
-    () => with Board = failing_board([50, 60], start: 640) { run() },
-  )
+  beside_driver(failing_board([50, 60], start: 640), () => {
+    _ = tasks.sleep(300ms)
+    expect Pool.status().sources.all(health => health.last_fault == some(:stuck))
+    expect read(1, 257, 100ms) fails :timed_out
+    expect read(1, 256, 0s).size == 256
+    expect read(1, 1, 500ms) fails :timed_out
+  })
 }
 
 test "the status shows a failure while the other source keeps the bytes coming" {
   board = board_of([50, 60], [Defect { source: 1, symptom: :stuck(true), start: 640 }])
-  tasks.cancel_when(
-    () => {
-      _ = read(1, 5000, 1s)
-      expect Pool.status().sources.map(health => health.last_fault) == [none, some(:stuck)]
-    },
-    () => with Board = copy board { run() },
-  )
+  beside_driver(board, () => {
+    _ = read(1, 5000, 1s)
+    expect Pool.status().sources.map(health => health.last_fault) == [none, some(:stuck)]
+  })
 }
 
 test "the status shows no sources once a panic has stopped the driver" {
   sim.allow_panics(1)
-  tasks.isolated(() => {
-    _ = tasks.all(
-      () => with Board = board_of([50]) { run() },
-      () => {
-        _ = tasks.sleep(105ms)
-        panic("a bug in the driver's program")
-      },
-    )
-  }) catch tasks.StopReport(_) {}
-
+  expect run_until(panics: true, () => _ = tasks.sleep(105ms)) == planted_bug
   expect Pool.status() == Status { available: 256, sources: [] }
 }
 
 test "a read that waits out a failure gets its bytes" {
-  tasks.cancel_when(
-    () => {
-      expect read(1, 10_000, forever).size == 10_000
-      expect Pool.status().sources.all(health => health.failures > 1)
-    },
-    () => with Board = failing_board([50, 60], start: 640, cure: :at(1500)) { run() },
-  )
+  beside_driver(failing_board([50, 60], start: 640, cure: :at(1500)), () => {
+    expect read(1, 10_000, forever).size == 10_000
+    expect Pool.status().sources.all(health => health.failures > 1)
+  })
 }
 
 // Runs `work` halfway through a pause of an hour, when the driver has filled the reserve.
 fn while_driver_pauses(work: fn()) {
-  tasks.cancel_when(
-    () => {
-      _ = tasks.sleep(10h + 30m)
-      expect Pool.status().available == 256
-      work()
-    },
-    () => with Board = board_of([50, 60]) { run(pause: 1h) },
-  )
+  beside_driver(board_of([50, 60]), pause: 1h, () => {
+    _ = tasks.sleep(10h + 30m)
+    expect Pool.status().available == 256
+    work()
+  })
 }
 
 test "a request wakes the driver, which doesn't pause until it's filled" {
@@ -191,39 +166,37 @@ test "a reader with many requests finishes after one who asks for a little less 
   expect ends[7] < ends[10] < ends[9]
 }
 
-test "a reader that's stopped while it waits gives its share back" {
+// Has reader 1 wait for `count` bytes. A second later, this runs `work` and then stops the reader
+// by a panic.
+fn stop_reader(count: Size, work: concurrent fn()) {
   sim.allow_panics(1)
-  tasks.isolated(() => {
+  message = panic_of(() => {
     _ = tasks.all(
-      () => read(1, 10, forever),
+      () => read(1, count, forever) catch e { panic("{e}") },
       () => {
         _ = tasks.sleep(1s)
-        Pool.deposit([1, 2, 3], [])
-        panic("a bug in the reader's program")
+        work()
+        panic(planted_bug)
       },
     )
-  }) catch tasks.StopReport(_) {}
+  })
 
+  expect message == planted_bug
+}
+
+test "a reader that's stopped while it waits gives its share back" {
+  stop_reader(count: 10, () => Pool.deposit([1, 2, 3], []))
   expect read(2, 3, 0s) == [1, 2, 3]
 }
 
 test "a reader that's stopped once it's filled gives up all its bytes, even the spare ones" {
   Pool.deposit(zeros(10), [])
   other = Pool.request(2, 100)
-  sim.allow_panics(1)
-  tasks.isolated(() => {
-    _ = tasks.all(
-      () => read(1, 12, forever),
-      () => {
-        _ = tasks.sleep(1s)
-
-        // Each reader is dealt 2, and the spare bytes complete reader 1.
-        Pool.deposit(zeros(4), [])
-        expect Pool.status().available == 0
-        panic("a bug in the reader's program")
-      },
-    )
-  }) catch tasks.StopReport(_) {}
+  stop_reader(count: 12, () => {
+    // Each reader is dealt 2, and the spare bytes complete reader 1.
+    Pool.deposit(zeros(4), [])
+    expect Pool.status().available == 0
+  })
 
   expect Pool.status().available == 0
   Pool.deposit(zeros(85), [])
@@ -234,16 +207,13 @@ test "a reader that's stopped once it's filled gives up all its bytes, even the 
 
 test "readers who act at once, with some giving up, never share a byte" {
   simulate(only: [], () => {
-    replies = tasks.cancel_when(
-      () => tasks.map_index(6, task => {
-        if task >= 4 {
-          return read(task, 400, 75ms) catch :timed_out { [] }
-        }
+    replies = beside_driver(board_of([50]), () => tasks.map_index(6, task => {
+      if task >= 4 {
+        return read(task, 400, 75ms) catch :timed_out { [] }
+      }
 
-        read(task % 3, 150, forever) + read(task % 3, 50, forever)
-      }),
-      () => with Board = board_of([50]) { run() },
-    )
+      read(task % 3, 150, forever) + read(task % 3, 50, forever)
+    }))
 
     expect replies[..4].all(bytes => bytes.size == 200)
     expect replies[4..].all(bytes => bytes.size is 0 | 400)
@@ -300,20 +270,17 @@ test "a read in a canceled task has nothing set aside for it" {
 
 test "a request that waits out an outage leaves the reserve to other readers" {
   with Pool = Reserve.new(4096) {
-    tasks.cancel_when(
-      () => {
-        _ = tasks.sleep(300ms)
-        expect Pool.status().sources.all(health => health.last_fault == some(:stuck))
-        tasks.cancel_when(
-          () => {
-            expect read(2, 32, 1s).size == 32
-            expect Pool.status().available == 4064
-          },
-          () => expect read(1, 5000, forever) fails :canceled,
-        )
-      },
-      () => with Board = failing_board([50, 60]) { run() },
-    )
+    beside_driver(failing_board([50, 60]), () => {
+      _ = tasks.sleep(300ms)
+      expect Pool.status().sources.all(health => health.last_fault == some(:stuck))
+      tasks.cancel_when(
+        () => {
+          expect read(2, 32, 1s).size == 32
+          expect Pool.status().available == 4064
+        },
+        () => expect read(1, 5000, forever) fails :canceled,
+      )
+    })
   }
 }
 
@@ -393,23 +360,20 @@ test "the spare bytes go to the earlier request if they could complete either" {
 test "a huge read is filled while 50 other readers keep drawing keys" {
   var keys = List.filled(50, List<u8>())
   with Pool = Reserve.new(4096) {
-    large = tasks.cancel_when(
-      () => {
-        _ = tasks.sleep(105ms)
-        expect Pool.status().available == 4096
-        tasks.cancel_when_with(
-          edit keys,
-          () => read(1, 1_000_000, forever),
-          (edit all) => tasks.each(
-            edit all,
-            (i, edit drawn) => while tasks.yield_now() {
-              drawn.append(read(i + 2, 32, forever) catch :canceled { [] })
-            },
-          ),
-        )
-      },
-      () => with Board = board_of([50; 8]) { run() },
-    )
+    large = beside_driver(board_of([50; 8]), () => {
+      _ = tasks.sleep(105ms)
+      expect Pool.status().available == 4096
+      tasks.cancel_when_with(
+        edit keys,
+        () => read(1, 1_000_000, forever),
+        (edit all) => tasks.each(
+          edit all,
+          (i, edit drawn) => while tasks.yield_now() {
+            drawn.append(read(i + 2, 32, forever) catch :canceled { [] })
+          },
+        ),
+      )
+    })
 
     expect large.size == 1_000_000 and keys.all(drawn => drawn.size > 100 * 32)
     expect has_no_duplicates(keys + [large])
@@ -477,13 +441,10 @@ test "in an outage, the spare bytes only go to reads that return them" (
 
 // Runs `work` once the only source has given its 5,447 bytes, and failed for good.
 fn after_failure(work: fn()) {
-  tasks.cancel_when(
-    () => {
-      while Pool.status().sources.all(health => health.failures == 0) { _ = tasks.sleep(5ms) }
-      work()
-    },
-    () => with Board = failing_board([50]) { run() },
-  )
+  beside_driver(failing_board([50]), () => {
+    while Pool.status().sources.all(health => health.failures == 0) { _ = tasks.sleep(5ms) }
+    work()
+  })
 }
 
 test "a flush discards the spare bytes" with Pool = Reserve.new(4096) {
@@ -520,29 +481,6 @@ test "a flush wakes the driver, which doesn't pause until the reserve is full ag
   })
 }
 
-type Number = Int where 0 <= it < 2
-
-// Wraps a board, and uses the pool's controls just before a capture, as another core might.
-type Operator { plan: List<(Size, Control<Number>)>, captures: Size = 0 }
-
-Operator is Board {
-  forward source_count, write_control, read_status, read_data
-
-  fn capture(edit self) {
-    for (at, control) in @plan {
-      if at != @captures { continue }
-      match control {
-        :retire(number) => Pool.retire(number) catch _ { panic("the plan has a bad number") }
-        :reinstate(number) => Pool.reinstate(number)
-        :flush => _ = Pool.flush()
-      }
-    }
-
-    @captures += 1
-    Board.capture()
-  }
-}
-
 // What each round gives on a sound pair of sources, with no controls.
 fn bytes_by_round(rounds: Size) -> List<List<u8>> {
   with Board = sound_pair() {
@@ -554,15 +492,9 @@ fn bytes_by_round(rounds: Size) -> List<List<u8>> {
 test "a flush discards the round that's under way, and the windows that it captured" {
   // Round 10 would give out the windows of round 9, and round 11 those of round 10.
   expected = bytes_by_round(16)[12..].flat_map(bytes => bytes)
-  plan: List<(Size, Control<Number>)> = [(10 * 64 + each(0, 63), :flush)]
+  plan: Plan = [(10 * 64 + each(0, 63), :flush)]
   with Pool = Reserve.new(0) {
-    bytes = tasks.cancel_when(
-      () => read(1, expected.size, 1s),
-      () => with Board = sound_pair() {
-        with Board = Operator { plan } { run() }
-      },
-    )
-
+    bytes = beside_driver(sound_pair(), plan: plan, () => read(1, expected.size, 1s))
     expect bytes == expected
   }
 }
@@ -595,8 +527,7 @@ test "with no sources to check it against, the pool accepts any number" {
   for number in [Int.max_value(), -1, 0, -1] { Pool.retire(number) }
   Pool.reinstate(7)
   expect Pool.status().retired == [-1, 0, Int.max_value()]
-  bytes = tasks.cancel_when(() => read(1, 32, 1s), () => with Board = sound_pair() { run() })
-
+  bytes = beside_driver(sound_pair(), () => read(1, 32, 1s))
   expect bytes.size == 32
 }
 
@@ -615,24 +546,21 @@ test "the status shows a control at once, and the bytes in the pool stay" {
 test "a retired source keeps its count and last fault, even in a later run" {
   failed = Health { failures: 1, last_fault: :correlated(0) }
   with Board = following_pair() {
-    with Board = Operator { plan: [(4 * 64, :retire(1))] } { tasks.limit_waits(105ms, () => run()) }
+    tasks.limit_waits(105ms, () => run_under([(4 * 64, :retire(1))]))
   }
 
   is_reinstated = each(false, true)
   if is_reinstated { Pool.reinstate(1) }
-  tasks.cancel_when(
-    () => {
-      _ = tasks.sleep(105ms)
-      state: driver.State = if is_reinstated { :healthy } else { :retired }
-      expect Pool.status().sources == [Health { state: :healthy }, Health { ..failed, state }]
-    },
-    () => with Board = sound_pair() { run() },
-  )
+  beside_driver(sound_pair(), () => {
+    _ = tasks.sleep(105ms)
+    state: driver.State = if is_reinstated { :healthy } else { :retired }
+    expect Pool.status().sources == [Health { state: :healthy }, Health { ..failed, state }]
+  })
 }
 
 // The pair first fails in round 3.
 test "a failure in the round that's under way doesn't count against a source that's retired" {
-  var plan: List<(Size, Control<Number>)> = [(3 * 64 + 1, :retire(1))]
+  var plan: Plan = [(3 * 64 + 1, :retire(1))]
   if each(false, true) { plan.push((each(3 * 64 + 2, 4 * 64 + 2), :reinstate(1))) }
   tasks.cancel_when(
     () => for _ in 0..7 {
@@ -640,7 +568,7 @@ test "a failure in the round that's under way doesn't count against a source tha
       expect Pool.status().sources[1].failures == 0
     },
     () => with Board = following_pair() {
-      with Board = Operator { plan } { run() }
+      run_under(plan)
       expect controls_of(0).count(value => value == power_bit) == 2
     },
   )
@@ -648,10 +576,7 @@ test "a failure in the round that's under way doesn't count against a source tha
 
 test "retiring and at once reinstating a source on the pool restarts it" {
   with Board = sound_pair() {
-    with Board = Operator { plan: [(500, :retire(0)), (500, :reinstate(0))] } {
-      tasks.limit_waits(305ms, () => run())
-    }
-
+    tasks.limit_waits(305ms, () => run_under([(500, :retire(0)), (500, :reinstate(0))]))
     expect controls_of(0) == [0, power_bit, 0, power_bit, 0]
     expect controls_of(1) == [0, power_bit, 0]
   }
@@ -661,17 +586,14 @@ test "retiring and at once reinstating a source on the pool restarts it" {
 test "a source that's retired in the last round of its rest isn't switched on" {
   (round, writes) = each((0, 0), (4, 1))
   with Board = following_pair() {
-    with Board = Operator { plan: [(round * 64 + 63, :retire(1))] } {
-      tasks.limit_waits(305ms, () => run())
-    }
-
+    tasks.limit_waits(305ms, () => run_under([(round * 64 + 63, :retire(1))]))
     expect controls_of(1).count(value => value == power_bit) == writes
   }
 }
 
 // Plays the operator, while reader 1 waits for more than it can get until 200 ms.
 fn shut_out_and_reinstate() {
-  Pool.retire(0) catch _ { panic("the board has a source 0") }
+  retire(0)
   _ = Pool.flush()
   expect Pool.status().available == 0
   expect read(2, 1, 250ms) fails :timed_out
@@ -686,22 +608,19 @@ test "once I've retired the only source and flushed on another core, no byte is 
   (delay, dealt) = each((0ms, 0), (10ms, 0), (70ms, 0), (70ms, 1), (70ms, 2000))
   simulate(only: [], () => {
     sim.set_max_delay(0s)  // Or late pauses could put the first bytes after reader 1 has gone.
-    _ = tasks.cancel_when(
-      () => cores.map([true, false], is_reader => if is_reader {
-        expect read(1, 1 << 40, 200ms) fails :timed_out
-      } else {
-        _ = tasks.sleep(delay)
-        while Pool.shares.promised < dealt and tasks.yield_now() {}
-        shut_out_and_reinstate()
-      }),
-      () => with Board = board_of([50]) { run() },
-    )
+    _ = beside_driver(board_of([50]), () => cores.map([true, false], is_reader => if is_reader {
+      expect read(1, 1 << 40, 200ms) fails :timed_out
+    } else {
+      _ = tasks.sleep(delay)
+      while Pool.shares.promised < dealt and tasks.yield_now() {}
+      shut_out_and_reinstate()
+    }))
   })
 }
 
 // What a reader who waits throughout has been dealt after these rounds. A polled driver follows the
 // plan, with each control at the end of its round.
-fn bytes_under(plan: [(Size, Control<Number>)], rounds: Size) -> List<u8> {
+fn bytes_under(plan: Plan, rounds: Size) -> List<u8> {
   with Board = sound_pair() {
     var polled = Driver.new(), dealt = List<u8>()
     for round in 0..rounds {
@@ -733,7 +652,7 @@ type Captures = Int where 0 <= it <= 256
 test "controls in the middle of rounds give a reader just what they would on a polled driver" (
   steps: [(Captures, Control<Number>); 6],
 ) {
-  var plan = List<(Size, Control<Number>)>(), at = 5 * 64
+  var plan = Plan(), at = 5 * 64
   for (gap, control) in steps {
     at += gap
     plan.push((at, control))
@@ -743,13 +662,7 @@ test "controls in the middle of rounds give a reader just what they would on a p
   for number in 0..2 { plan.push((at, :reinstate(number))) }
   expected = bytes_under(plan, rounds: at / 64 + 40)
   with Pool = Reserve.new(0) {
-    bytes = tasks.cancel_when(
-      () => read(1, expected.size, 1s),
-      () => with Board = sound_pair() {
-        with Board = Operator { plan } { run() }
-      },
-    )
-
+    bytes = beside_driver(sound_pair(), plan: plan, () => read(1, expected.size, 1s))
     expect bytes == expected
   }
 }
@@ -779,19 +692,16 @@ test "with no driver, a read that fails in an outage does so at once"
 }
 
 test "a run's first rounds are an outage" {
-  tasks.cancel_when(
-    () => {
-      _ = tasks.sleep(5ms)
-      while Pool.status().sources[0].state is not :healthy {
-        expect read_unless_outage(1, 32) fails :no_healthy_source
-        _ = tasks.sleep(10ms)
-      }
+  beside_driver(board_of([50]), () => {
+    _ = tasks.sleep(5ms)
+    while Pool.status().sources[0].state is not :healthy {
+      expect read_unless_outage(1, 32) fails :no_healthy_source
+      _ = tasks.sleep(10ms)
+    }
 
-      expect read_unless_outage(1, 32, 0s) fails :timed_out
-      expect read_unless_outage(1, 32).size == 32
-    },
-    () => with Board = board_of([50]) { run() },
-  )
+    expect read_unless_outage(1, 32, 0s) fails :timed_out
+    expect read_unless_outage(1, 32).size == 32
+  })
 }
 
 test "an outage doesn't refuse a read that the spare bytes complete" with Pool = Reserve.new(4096) {
@@ -805,33 +715,27 @@ test "an outage doesn't refuse a read that the spare bytes complete" with Pool =
 
 test "neither one failed source nor a flush is an outage" with Pool = Reserve.new(4096) {
   board = board_of([50, 50], [Defect { source: 1, symptom: :stuck(false) }])
-  tasks.cancel_when(
-    () => {
-      wait_for_healthy(0)
-      expect read_unless_outage(1, 10_000).size == 10_000
-      _ = tasks.all(
-        () => expect read_unless_outage(1, 1_000_000).size == 1_000_000,
-        () => {
-          wait_until_dealt(10_000)
-          expect Pool.flush() >= 10_000
-        },
-      )
-    },
-    () => with Board = copy board { run() },
-  )
+  beside_driver(board, () => {
+    wait_for_healthy(0)
+    expect read_unless_outage(1, 10_000).size == 10_000
+    _ = tasks.all(
+      () => expect read_unless_outage(1, 1_000_000).size == 1_000_000,
+      () => {
+        wait_until_dealt(10_000)
+        expect Pool.flush() >= 10_000
+      },
+    )
+  })
 }
 
 test "a waiting read fails when the last healthy source does, and leaves its bytes" {
   with Pool = Reserve.new(4096) {
-    tasks.cancel_when(
-      () => {
-        wait_for_healthy(0)
-        expect read_unless_outage(1, 10_000) fails :no_healthy_source
-        expect Pool.status().sources == [Health { failures: 1, last_fault: :stuck }]
-        expect Pool.status().available == 4096
-      },
-      () => with Board = failing_board([50]) { run() },
-    )
+    beside_driver(failing_board([50]), () => {
+      wait_for_healthy(0)
+      expect read_unless_outage(1, 10_000) fails :no_healthy_source
+      expect Pool.status().sources == [Health { failures: 1, last_fault: :stuck }]
+      expect Pool.status().available == 4096
+    })
   }
 }
 
@@ -841,13 +745,10 @@ test "what was dealt to a read that fails in an outage passes to one that waits 
       () => expect read(2, 5000, 1h).size == 5000,
       () => {
         _ = tasks.sleep(1ms)
-        tasks.cancel_when(
-          () => {
-            wait_for_healthy(0)
-            expect read_unless_outage(1, 10_000) fails :no_healthy_source
-          },
-          () => with Board = failing_board([50]) { run() },
-        )
+        beside_driver(failing_board([50]), () => {
+          wait_for_healthy(0)
+          expect read_unless_outage(1, 10_000) fails :no_healthy_source
+        })
       },
     )
 
@@ -864,47 +765,39 @@ fn time_of_outage(reader: Reader) -> MonotonicTime {
 // Plays the operator, while reader 1 waits. Returns when it retired the second source.
 fn retire_both() -> MonotonicTime {
   wait_until_dealt(1)
-  Pool.retire(0) catch _ { panic("the board has a source 0") }
+  retire(0)
   wait_until_dealt(Pool.shares.promised + 1)
   expect Pool.shares.has_line(1)
-  Pool.retire(1) catch _ { panic("the board has a source 1") }
+  retire(1)
   Clock.monotonic()
 }
 
 test "a waiting read fails when I retire the last healthy source on another core" {
   simulate(only: [], () => with Pool = Reserve.new(4096) {
     sim.set_max_delay(0s)  // Or the reader could be woken late.
-    tasks.cancel_when(
-      () => {
-        wait_for_healthy(1)
-        ends = cores.map([true, false], is_reader => {
-          if is_reader { time_of_outage(1) } else { retire_both() }
-        })
+    beside_driver(sound_pair(), () => {
+      wait_for_healthy(1)
+      ends = cores.map([true, false], is_reader => {
+        if is_reader { time_of_outage(1) } else { retire_both() }
+      })
 
-        expect ends[0] == ends[1]
-        Pool.reinstate(0)
-        wait_for_healthy(0)
-        expect read_unless_outage(1, 10_000).size == 10_000
-      },
-      () => with Board = sound_pair() { run() },
-    )
+      expect ends[0] == ends[1]
+      Pool.reinstate(0)
+      wait_for_healthy(0)
+      expect read_unless_outage(1, 10_000).size == 10_000
+    })
   })
 }
 
 // Runs the driver until it has dealt some bytes, and returns when it stopped.
 fn run_briefly(panics: Bool) -> MonotonicTime {
-  tasks.isolated(
-    () => tasks.cancel_when(
-      () => {
-        wait_for_healthy(0)
-        _ = tasks.sleep(5ms)
-        wait_until_dealt(1)
-        if panics { panic("a bug in the driver's program") }
-      },
-      () => with Board = board_of([50]) { run() },
-    )
-  ) catch tasks.StopReport(_) {}
+  message = run_until(panics: panics, () => {
+    wait_for_healthy(0)
+    _ = tasks.sleep(5ms)
+    wait_until_dealt(1)
+  })
 
+  expect message == if panics { some(planted_bug) } else { none }
   Clock.monotonic()
 }
 
@@ -939,7 +832,7 @@ fn begin_outage(cause: Cause) {
   if cause is :failure_after_flush { _ = Pool.flush() }
   match cause {
     :failure | :failure_after_flush => Pool.deposit([], [Health {}])
-    :retirement => Pool.retire(0) catch _ { panic("the pool shows a source 0") }
+    :retirement => retire(0)
     :stop => {
       id = Notify.new()
       expect Pool.begin_run(id)
@@ -1046,14 +939,9 @@ test "an outage doesn't wake the reads that wait it out" {
   )
 }
 
-// Runs the driver for up to `time`, and returns the message of the panic that stopped it, if one
-// did.
-fn panic_of_run(time: Duration) -> Text? {
-  tasks.isolated(() => tasks.limit_waits(time, () => run())) catch tasks.StopReport(_) {
-    return runtime.last_stop()?.message
-  }
-
-  none
+// Starts a run on a board that mustn't be used, and returns the message of its panic.
+fn panic_of_run() -> Text? {
+  panic_of(() => tasks.limit_waits(1s, () => with Board = Untouchable {} { run() }))
 }
 
 // A board that mustn't be used.
@@ -1069,32 +957,28 @@ Untouchable is Board {
 
 fn expect_second_run_refused() {
   start = Clock.monotonic()
-  message = with Board = Untouchable {} { panic_of_run(1s) }
-  expect message == "this pool already has a driver" and Clock.monotonic() == start
+  expect panic_of_run() == "this pool already has a driver" and Clock.monotonic() == start
 }
 
 test "a second run on a pool is refused, and the first goes on undisturbed" {
   sim.allow_panics(2)
   with Pool = Reserve.new(4096) {
-    tasks.cancel_when(
-      () => {
-        wait_for_healthy(0)
-        _ = tasks.all(
-          () => {
-            wait_until_dealt(1)
-            for _ in 0..2 { expect_second_run_refused() }
-            wait_until_dealt(Pool.shares.promised + 1)
-            expect Pool.status().sources == sound and Pool.watchers.size == 1
-            Pool.retire(0)
-          },
-          () => time_of_outage(1),
-        )
+    beside_driver(board_of([50]), () => {
+      wait_for_healthy(0)
+      _ = tasks.all(
+        () => {
+          wait_until_dealt(1)
+          for _ in 0..2 { expect_second_run_refused() }
+          wait_until_dealt(Pool.shares.promised + 1)
+          expect Pool.status().sources == sound and Pool.watchers.size == 1
+          Pool.retire(0)
+        },
+        () => time_of_outage(1),
+      )
 
-        _ = Pool.flush()
-        expect read(2, 100_000, 1s) fails :timed_out
-      },
-      () => with Board = board_of([50]) { run() },
-    )
+      _ = Pool.flush()
+      expect read(2, 100_000, 1s) fails :timed_out
+    })
 
     Pool.reinstate(0)
     expect_new_run_accepted()
@@ -1103,10 +987,7 @@ test "a second run on a pool is refused, and the first goes on undisturbed" {
 
 fn expect_new_run_accepted() {
   _ = Pool.flush()
-  tasks.cancel_when(
-    () => expect read(2, 32, 1s).size == 32,
-    () => with Board = board_of([50]) { run() },
-  )
+  beside_driver(board_of([50]), () => expect read(2, 32, 1s).size == 32)
 }
 
 test "a new run is accepted once a panic has stopped the first" with Pool = Reserve.new(4096) {
@@ -1114,7 +995,7 @@ test "a new run is accepted once a panic has stopped the first" with Pool = Rese
   if each(true, false) {
     _ = tasks.all(() => run_briefly(panics: true), () => read(1, 1 << 40, 1s) catch _ { [] })
   } else {
-    with Board = Untouchable {} { expect panic_of_run(1s) == "the board was used" }
+    expect panic_of_run() == "the board was used"
   }
 
   expect_new_run_accepted()
@@ -1130,19 +1011,8 @@ fn Shift.covers(self, slot: Slot) -> Bool { @slot <= slot <= @slot + @overrun }
 // Returns whether the run was accepted.
 fn Shift.work(self) -> Bool {
   _ = tasks.sleep(20ms * @slot)
-  tasks.isolated(
-    () => tasks.cancel_when(
-      () => {
-        _ = tasks.sleep(20ms * @overrun + 15ms)
-        if @panics { panic("a bug in the driver's program") }
-      },
-      () => with Board = board_of([50]) { run() },
-    )
-  ) catch tasks.StopReport(_) {
-    return runtime.last_stop()?.message != "this pool already has a driver"
-  }
-
-  true
+  message = run_until(panics: @panics, () => _ = tasks.sleep(20ms * @overrun + 15ms))
+  message != "this pool already has a driver"
 }
 
 test "whenever runs start on several cores, and however they end, the pool has exactly one" (
@@ -1158,25 +1028,24 @@ test "whenever runs start on several cores, and however they end, the pool has e
   })
 }
 
+type Crowd = Int where 1 <= it <= 3
+
 // The driver needs 8 rounds to give a byte, and has no pause, so each try only has to let it run.
 test "however reads are refused, those who do nothing but ask again get their bytes" (
   timeout_us: i8,
   fail_in_outage: Bool,
   is_canceled: Bool,
-  others: Slot,
+  readers: Crowd,
 ) {
   timeout = 1us * Int(timeout_us)
-  tasks.cancel_when(
-    () => tasks.each_index(1 + others, reader => {
-      deadline = if is_canceled { 0s } else { forever }
-      tasks.limit_waits(deadline, () => {
-        var tries = 0
-        while (read(reader, 32, timeout, fail_in_outage) catch _ { [] }).is_empty() {
-          tries += 1
-          expect tries < 100
-        }
-      })
-    }),
-    () => with Board = board_of([50]) { run(pause: 0s) },
-  )
+  beside_driver(board_of([50]), pause: 0s, () => tasks.each_index(readers, reader => {
+    deadline = if is_canceled { 0s } else { forever }
+    tasks.limit_waits(deadline, () => {
+      var tries = 0
+      while (read(reader, 32, timeout, fail_in_outage) catch _ { [] }).is_empty() {
+        tries += 1
+        expect tries < 100
+      }
+    })
+  }))
 }
