@@ -2,12 +2,33 @@ import cores
 import sim
 import ./simulated { Defect }
 import ./board { power_bit }
+import ./driver { State }
 import ./tests/pool/running {
-  Number, Plan, beside_driver, panic_of, planted_bug, retire, run_under, run_until,
+  Number, Plan, after_failure, beside_driver, panic_of, planted_bug, retire, run_briefly, run_under,
+  run_until, wait_for_healthy, wait_until_dealt, while_driver_pauses,
 }
 import ./tests/boards { Control, board_of, controls_of, failing_board, following_pair, sound_pair }
 
-fn has_no_duplicates(replies: [List<u8>]) -> Bool {
+with Pool = Reserve.new(256)
+
+// Only this module can see inside the pool.
+pub fn promised_bytes() -> Size { Pool.shares.promised }
+pub fn has_waiting() -> Bool { Pool.shares.has_waiting() }
+pub fn has_line(reader: Reader) -> Bool { Pool.shares.has_line(reader) }
+pub fn signal_count() -> Size { Pool.signals.size }
+pub fn watcher_count() -> Size { Pool.watchers.size }
+
+pub const sound: List<Health> = [Health { state: :healthy }]
+
+pub fn zeros(count: Size) -> List<u8> { List.filled(count, u8(0)) }
+
+pub fn full_reserve(capacity: Size) -> Reserve {
+  var reserve = Reserve.new(capacity)
+  reserve.deposit(zeros(capacity), [])
+  reserve
+}
+
+pub fn has_no_duplicates(replies: [List<u8>]) -> Bool {
   var seen = Set<u64>()
   for bytes in replies {
     for at in 0..=bytes.size - 8 {
@@ -18,12 +39,15 @@ fn has_no_duplicates(replies: [List<u8>]) -> Bool {
   true
 }
 
-with Pool = Reserve.new(256)
+pub fn read_unless_outage(reader: Reader, count: Size, timeout: Duration = 1h) -> List<u8>
+    fails ReadError {
+  read(reader, count, timeout, fail_in_outage: true)
+}
 
-test "a read waits for the sources to start, and may be larger than the reserve" {
-  bytes = beside_driver(board_of([50, 60]), () => read(1, 5000, 1s))
-  expect bytes.size == 5000 and has_no_duplicates([bytes])
-  expect Pool.status().sources.is_empty()
+// Waits for more than it can get, and returns when an outage ended that.
+pub fn time_of_outage(reader: Reader) -> MonotonicTime {
+  expect read_unless_outage(reader, 1 << 40) fails :no_healthy_source
+  Clock.monotonic()
 }
 
 test "the sources are off once the driver is stopped, whatever it was doing" {
@@ -48,23 +72,6 @@ test "a read that's waiting when the driver stops is filled when it's run again"
   expect bytes.size == 5000 and has_no_duplicates([bytes])
 }
 
-test "with no driver, only an empty read succeeds" {
-  expect read(1, 0, 0s).is_empty()
-  expect read(1, 1, each(0s, 1h)) fails :timed_out
-  expect tasks.limit_waits(1s, () => read(1, 1, forever)) fails :canceled
-  expect not Pool.is_full() and Pool.status().available == 0
-}
-
-test "when every source has failed, the reserve is used up and then reads fail" {
-  beside_driver(failing_board([50, 60], start: 640), () => {
-    _ = tasks.sleep(300ms)
-    expect Pool.status().sources.all(health => health.last_fault == some(:stuck))
-    expect read(1, 257, 100ms) fails :timed_out
-    expect read(1, 256, 0s).size == 256
-    expect read(1, 1, 500ms) fails :timed_out
-  })
-}
-
 test "the status shows a failure while the other source keeps the bytes coming" {
   board = board_of([50, 60], [Defect { source: 1, symptom: :stuck(true), start: 640 }])
   beside_driver(board, () => {
@@ -79,28 +86,8 @@ test "the status shows no sources once a panic has stopped the driver" {
   expect Pool.status() == Status { available: 256, sources: [] }
 }
 
-test "a read that waits out a failure gets its bytes" {
-  beside_driver(failing_board([50, 60], start: 640, cure: :at(1500)), () => {
-    expect read(1, 10_000, forever).size == 10_000
-    expect Pool.status().sources.all(health => health.failures > 1)
-  })
-}
-
-// Runs `work` halfway through a pause of an hour, when the driver has filled the reserve.
-fn while_driver_pauses(work: fn()) {
-  beside_driver(board_of([50, 60]), pause: 1h, () => {
-    _ = tasks.sleep(10h + 30m)
-    expect Pool.status().available == 256
-    work()
-  })
-}
-
 test "a request wakes the driver, which doesn't pause until it's filled" {
   while_driver_pauses(() => expect read(1, 5000, 1s).size == 5000)
-}
-
-test "a read waits however short its timeout is, so long as it's above zero" {
-  while_driver_pauses(() => expect read(1, 5000, each(500us, 1us)).size == 5000)
 }
 
 test "the driver is woken when the reserve falls below half, and not before" {
@@ -140,132 +127,12 @@ test "there's one round in each pause, while the reserve is full or no bytes are
   }
 }
 
-test "a reader is woken when another gives up and leaves it enough" {
-  start = Clock.monotonic()
-  _ = tasks.all(
-    () => expect read(1, 10, 1s) fails :timed_out,
-    () => {
-      _ = tasks.sleep(500ms)
-      Pool.deposit([1, 2, 3], [])
-      expect read(2, 3, 1h) == [1, 2, 3]
-    },
-  )
-
-  expect Clock.monotonic() - start == 1s
-}
-
-test "a reader with many requests finishes after one who asks for a little less in all" {
-  ends = tasks.cancel_when(
-    () => tasks.map_index(11, task => {
-      _ = if task < 10 { read(1, 100, forever) } else { read(2, 900, forever) }
-      Clock.monotonic()
-    }),
-    () => while tasks.sleep(1s) is :woke { Pool.deposit([u8(0); 200], []) },
-  )
-
-  expect ends[7] < ends[10] < ends[9]
-}
-
-// Has reader 1 wait for `count` bytes. A second later, this runs `work` and then stops the reader
-// by a panic.
-fn stop_reader(count: Size, work: concurrent fn()) {
-  sim.allow_panics(1)
-  message = panic_of(() => {
-    _ = tasks.all(
-      () => read(1, count, forever) catch e { panic("{e}") },
-      () => {
-        _ = tasks.sleep(1s)
-        work()
-        panic(planted_bug)
-      },
-    )
-  })
-
-  expect message == planted_bug
-}
-
-test "a reader that's stopped while it waits gives its share back" {
-  stop_reader(count: 10, () => Pool.deposit([1, 2, 3], []))
-  expect read(2, 3, 0s) == [1, 2, 3]
-}
-
-test "a reader that's stopped once it's filled gives up all its bytes, even the spare ones" {
-  Pool.deposit(zeros(10), [])
-  other = Pool.request(2, 100)
-  stop_reader(count: 12, () => {
-    // Each reader is dealt 2, and the spare bytes complete reader 1.
-    Pool.deposit(zeros(4), [])
-    expect Pool.status().available == 0
-  })
-
-  expect Pool.status().available == 0
-  Pool.deposit(zeros(85), [])
-  expect not Pool.is_filled(other)
-  Pool.deposit(zeros(1), [])
-  expect Pool.is_filled(other)
-}
-
-test "readers who act at once, with some giving up, never share a byte" {
-  simulate(only: [], () => {
-    replies = beside_driver(board_of([50]), () => tasks.map_index(6, task => {
-      if task >= 4 {
-        return read(task, 400, 75ms) catch :timed_out { [] }
-      }
-
-      read(task % 3, 150, forever) + read(task % 3, 50, forever)
-    }))
-
-    expect replies[..4].all(bytes => bytes.size == 200)
-    expect replies[4..].all(bytes => bytes.size is 0 | 400)
-    expect has_no_duplicates(replies)
-  })
-}
-
-test "readers on several cores get every byte once" {
-  simulate(only: [], () => {
-    replies = cores.map([0, 1, 2, 3], core => {
-      if core > 0 { return read(core, 10, forever) }
-      for batch in 0..5 { Pool.deposit(List.filled_by(6, i => u8(6 * batch + i)), []) }
-      []
-    })
-
-    expect replies.flat_map(bytes => bytes).sorted() == List.filled_by(30, i => u8(i))
-  })
-}
-
-// Bytes arrive at the very moments when readers give up.
-test "readers on several cores who time out neither lose a byte nor share one" {
-  simulate(only: [], () => {
-    replies = cores.map([0, 1, 2, 3], core => {
-      if core > 0 {
-        return read(core, 10, 1s * core) catch :timed_out { [] }
-      }
-
-      for batch in 0..3 {
-        _ = tasks.sleep(1s)
-        Pool.deposit(List.filled_by(8, i => u8(8 * batch + i)), [])
-      }
-
-      []
-    })
-
-    expect replies.all(bytes => bytes.size is 0 | 10)
-    rest = read(0, Pool.status().available, 0s)
-    expect (replies.flat_map(bytes => bytes) + rest).sorted() == List.filled_by(24, i => u8(i))
-  })
-}
-
 test "a read that can't wait doesn't keep the reserve from a reader on another core" {
   Pool.deposit([1, 2, 3], [])
   simulate(only: [], () => {
     replies = cores.map([10, 3], count => read(count, count, 0s) catch :timed_out { [] })
     expect replies[0].is_empty() and replies[1] == [1, 2, 3]
   })
-}
-
-test "a read in a canceled task has nothing set aside for it" {
-  expect tasks.limit_waits(0s, () => read(1, 10, forever)) fails :canceled
-  expect Pool.request.calls.is_empty()
 }
 
 test "a request that waits out an outage leaves the reserve to other readers" {
@@ -282,14 +149,6 @@ test "a request that waits out an outage leaves the reserve to other readers" {
       )
     })
   }
-}
-
-fn zeros(count: Size) -> List<u8> { List.filled(count, u8(0)) }
-
-fn full_reserve(capacity: Size) -> Reserve {
-  var reserve = Reserve.new(capacity)
-  reserve.deposit(zeros(capacity), [])
-  reserve
 }
 
 test "small reads can use the whole reserve while a large one waits" {
@@ -357,56 +216,6 @@ test "the spare bytes go to the earlier request if they could complete either" {
   }
 }
 
-test "a huge read is filled while 50 other readers keep drawing keys" {
-  var keys = List.filled(50, List<u8>())
-  with Pool = Reserve.new(4096) {
-    large = beside_driver(board_of([50; 8]), () => {
-      _ = tasks.sleep(105ms)
-      expect Pool.status().available == 4096
-      tasks.cancel_when_with(
-        edit keys,
-        () => read(1, 1_000_000, forever),
-        (edit all) => tasks.each(
-          edit all,
-          (i, edit drawn) => while tasks.yield_now() {
-            drawn.append(read(i + 2, 32, forever) catch :canceled { [] })
-          },
-        ),
-      )
-    })
-
-    expect large.size == 1_000_000 and keys.all(drawn => drawn.size > 100 * 32)
-    expect has_no_duplicates(keys + [large])
-  }
-}
-
-// Each reader has a small request behind a large one. The small ones are filled one at a time, by
-// the spare bytes as each large one gives up, or by new bytes after that.
-test "a crowd isn't all woken for each request that's filled" {
-  readers = 200
-  spare = each(0, readers / 2, readers)
-  with Pool = full_reserve(spare) {
-    tasks.cancel_when(
-      () => tasks.each_index(2 * readers, task => {
-        if task < readers {
-          expect read(task, 5000, 1s + 1ms * task) fails :timed_out
-        } else {
-          _ = tasks.sleep(500ms)
-          expect read(task - readers, 1, forever).size == 1
-        }
-      }),
-      () => {
-        _ = tasks.sleep(2s)
-        while tasks.sleep(1ms) is :woke { Pool.deposit([0], []) }
-      },
-    )
-
-    // A request is looked at as it starts to wait, and as it ends.
-    expect Pool.is_filled.calls.size <= 2 * Pool.request.calls.size
-    expect Pool.signals.is_empty()
-  }
-}
-
 // Reader 1's requests time out together, and the second can be filled once the first has gone.
 test "a read that's refused on one core has had no spare bytes, whatever happens on another" {
   Pool.deposit(zeros(10), [])
@@ -436,14 +245,6 @@ test "in an outage, the spare bytes only go to reads that return them" (
     })
 
     expect Pool.status().available + replies.sum(bytes => bytes.size) == 10
-  })
-}
-
-// Runs `work` once the only source has given its 5,447 bytes, and failed for good.
-fn after_failure(work: fn()) {
-  beside_driver(failing_board([50]), () => {
-    while Pool.status().sources.all(health => health.failures == 0) { _ = tasks.sleep(5ms) }
-    work()
   })
 }
 
@@ -553,7 +354,7 @@ test "a retired source keeps its count and last fault, even in a later run" {
   if is_reinstated { Pool.reinstate(1) }
   beside_driver(sound_pair(), () => {
     _ = tasks.sleep(105ms)
-    state: driver.State = if is_reinstated { :healthy } else { :retired }
+    state: State = if is_reinstated { :healthy } else { :retired }
     expect Pool.status().sources == [Health { state: :healthy }, Health { ..failed, state }]
   })
 }
@@ -597,7 +398,7 @@ fn shut_out_and_reinstate() {
   _ = Pool.flush()
   expect Pool.status().available == 0
   expect read(2, 1, 250ms) fails :timed_out
-  expect Pool.status().available == 0 and not Pool.shares.has_waiting()
+  expect Pool.status().available == 0 and not has_waiting()
   Pool.reinstate(0)
   expect read(2, 32, 1s).size == 32
 }
@@ -612,7 +413,7 @@ test "once I've retired the only source and flushed on another core, no byte is 
       expect read(1, 1 << 40, 200ms) fails :timed_out
     } else {
       _ = tasks.sleep(delay)
-      while Pool.shares.promised < dealt and tasks.yield_now() {}
+      wait_until_dealt(dealt)
       shut_out_and_reinstate()
     }))
   })
@@ -665,19 +466,6 @@ test "controls in the middle of rounds give a reader just what they would on a p
     bytes = beside_driver(sound_pair(), plan: plan, () => read(1, expected.size, 1s))
     expect bytes == expected
   }
-}
-
-fn read_unless_outage(reader: Reader, count: Size, timeout: Duration = 1h) -> List<u8> {
-  read(reader, count, timeout, fail_in_outage: true)
-}
-
-fn wait_for_healthy(source: Size) {
-  while Pool.status().sources.get(source)?.state is not some(:healthy) { _ = tasks.sleep(1ms) }
-}
-
-// Simulated time stands still while bytes are wanted and coming, so this can't sleep.
-fn wait_until_dealt(count: Size) {
-  while Pool.shares.promised < count and tasks.yield_now() {}
 }
 
 test "with no driver, a read that fails in an outage does so at once"
@@ -756,18 +544,12 @@ test "what was dealt to a read that fails in an outage passes to one that waits 
   }
 }
 
-// Waits for more than it can get, and returns when an outage ended that.
-fn time_of_outage(reader: Reader) -> MonotonicTime {
-  expect read_unless_outage(reader, 1 << 40) fails :no_healthy_source
-  Clock.monotonic()
-}
-
 // Plays the operator, while reader 1 waits. Returns when it retired the second source.
 fn retire_both() -> MonotonicTime {
   wait_until_dealt(1)
   retire(0)
-  wait_until_dealt(Pool.shares.promised + 1)
-  expect Pool.shares.has_line(1)
+  wait_until_dealt(promised_bytes() + 1)
+  expect has_line(1)
   retire(1)
   Clock.monotonic()
 }
@@ -787,18 +569,6 @@ test "a waiting read fails when I retire the last healthy source on another core
       expect read_unless_outage(1, 10_000).size == 10_000
     })
   })
-}
-
-// Runs the driver until it has dealt some bytes, and returns when it stopped.
-fn run_briefly(panics: Bool) -> MonotonicTime {
-  message = run_until(panics: panics, () => {
-    wait_for_healthy(0)
-    _ = tasks.sleep(5ms)
-    wait_until_dealt(1)
-  })
-
-  expect message == if panics { some(planted_bug) } else { none }
-  Clock.monotonic()
 }
 
 test "when the driver stops, even by a panic, only the reads that fail in an outage do" {
@@ -822,8 +592,6 @@ test "when the driver stops, even by a panic, only the reads that fail in an out
     expect failed == stopped and Pool.request.calls.size == 2
   }
 }
-
-const sound: List<Health> = [Health { state: :healthy }]
 
 type Cause = failure | failure_after_flush | retirement | stop
 
@@ -886,7 +654,7 @@ test "short of an outage, a read that would fail in one times out or is canceled
   start = Clock.monotonic()
   expect read_unless_outage(1, 32, 50ms) fails :timed_out
   expect tasks.limit_waits(50ms, () => read_unless_outage(1, 32)) fails :canceled
-  expect Clock.monotonic() - start == 100ms and Pool.watchers.is_empty()
+  expect Clock.monotonic() - start == 100ms and watcher_count() == 0
 }
 
 test "a waiting read that's canceled as an outage begins fails as canceled" {
@@ -969,8 +737,8 @@ test "a second run on a pool is refused, and the first goes on undisturbed" {
         () => {
           wait_until_dealt(1)
           for _ in 0..2 { expect_second_run_refused() }
-          wait_until_dealt(Pool.shares.promised + 1)
-          expect Pool.status().sources == sound and Pool.watchers.size == 1
+          wait_until_dealt(promised_bytes() + 1)
+          expect Pool.status().sources == sound and watcher_count() == 1
           Pool.retire(0)
         },
         () => time_of_outage(1),
@@ -1026,26 +794,4 @@ test "whenever runs start on several cores, and however they end, the pool has e
       expect accepted.count(other => other is some(running) and running.covers(shift.slot)) == 1
     }
   })
-}
-
-type Crowd = Int where 1 <= it <= 3
-
-// The driver needs 8 rounds to give a byte, and has no pause, so each try only has to let it run.
-test "however reads are refused, those who do nothing but ask again get their bytes" (
-  timeout_us: i8,
-  fail_in_outage: Bool,
-  is_canceled: Bool,
-  readers: Crowd,
-) {
-  timeout = 1us * Int(timeout_us)
-  beside_driver(board_of([50]), pause: 0s, () => tasks.each_index(readers, reader => {
-    deadline = if is_canceled { 0s } else { forever }
-    tasks.limit_waits(deadline, () => {
-      var tries = 0
-      while (read(reader, 32, timeout, fail_in_outage) catch _ { [] }).is_empty() {
-        tries += 1
-        expect tries < 100
-      }
-    })
-  }))
 }
