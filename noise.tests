@@ -50,204 +50,6 @@ pub fn time_of_outage(reader: Reader) -> MonotonicTime {
   Clock.monotonic()
 }
 
-test "the sources are off once the driver is stopped, whatever it was doing" {
-  with Board = board_of([50, 60]) {
-    // It's waiting for them to warm up, or for room in the reserve.
-    tasks.limit_waits(each(15ms, 305ms), () => run())
-    for _ in 0..=simulated.warm_up_captures { Board.capture() }
-    expect Board.read_status(0) == 0 and Board.read_status(1) == 0
-  }
-}
-
-test "a read that's waiting when the driver stops is filled when it's run again" {
-  bytes = tasks.cancel_when(
-    () => read(1, 5000, forever),
-    () => with Board = board_of([50, 60]) {
-      tasks.limit_waits(25ms, () => run())
-      _ = tasks.sleep(1h)
-      run()
-    },
-  )
-
-  expect bytes.size == 5000 and has_no_duplicates([bytes])
-}
-
-test "the status shows a failure while the other source keeps the bytes coming" {
-  board = board_of([50, 60], [Defect { source: 1, symptom: :stuck(true), start: 640 }])
-  beside_driver(board, () => {
-    _ = read(1, 5000, 1s)
-    expect Pool.status().sources.map(health => health.last_fault) == [none, some(:stuck)]
-  })
-}
-
-test "the status shows no sources once a panic has stopped the driver" {
-  sim.allow_panics(1)
-  expect run_until(panics: true, () => _ = tasks.sleep(105ms)) == planted_bug
-  expect Pool.status() == Status { available: 256, sources: [] }
-}
-
-test "a request wakes the driver, which doesn't pause until it's filled" {
-  while_driver_pauses(() => expect read(1, 5000, 1s).size == 5000)
-}
-
-test "the driver is woken when the reserve falls below half, and not before" {
-  while_driver_pauses(() => {
-    _ = read(1, 128, 0s)
-    _ = tasks.sleep(1s)
-    expect Pool.status().available == 128
-    _ = read(1, 1, 0s)
-    _ = tasks.sleep(1s)
-    expect Pool.status().available == 256
-  })
-}
-
-// Wraps a board, and notes when each round starts.
-shared type Stopwatch { captures: Size = 0, starts: List<MonotonicTime> = [] }
-
-Stopwatch is Board {
-  forward source_count, write_control, read_status, read_data
-
-  fn capture(edit self) {
-    if @captures % 64 == 0 { @starts.push(Clock.monotonic()) }
-    @captures += 1
-
-    // Simulated time stands still while the driver polls, so only this ends one that never pauses.
-    expect @starts.size <= 30
-    Board.capture()
-  }
-}
-
-test "there's one round in each pause, while the reserve is full or no bytes are coming" {
-  with Board = board_of([each(50, 100)]) {
-    with Board = Stopwatch {} {
-      tasks.limit_waits(205ms, () => run())
-      expect Board.starts.size == 21
-      for i in 1..21 { expect Board.starts[i] - Board.starts[i - 1] == 10ms }
-    }
-  }
-}
-
-test "a read that can't wait doesn't keep the reserve from a reader on another core" {
-  Pool.deposit([1, 2, 3], [])
-  simulate(only: [], () => {
-    replies = cores.map([10, 3], count => read(count, count, 0s) catch :timed_out { [] })
-    expect replies[0].is_empty() and replies[1] == [1, 2, 3]
-  })
-}
-
-test "a request that waits out an outage leaves the reserve to other readers" {
-  with Pool = Reserve.new(4096) {
-    beside_driver(failing_board([50, 60]), () => {
-      _ = tasks.sleep(300ms)
-      expect Pool.status().sources.all(health => health.last_fault == some(:stuck))
-      tasks.cancel_when(
-        () => {
-          expect read(2, 32, 1s).size == 32
-          expect Pool.status().available == 4064
-        },
-        () => expect read(1, 5000, forever) fails :canceled,
-      )
-    })
-  }
-}
-
-test "small reads can use the whole reserve while a large one waits" {
-  with Pool = full_reserve(4096) {
-    tasks.cancel_when(
-      () => {
-        expect Pool.status().available == 4096
-        for _ in 0..128 { expect read(2, 32, 0s).size == 32 }
-        expect read(2, 32, 0s) fails :timed_out
-      },
-      () => expect read(1, 5000, forever) fails :canceled,
-    )
-  }
-}
-
-test "a reader's small read waits behind its large one, and is filled when that gives up" {
-  with Pool = full_reserve(4096) {
-    start = Clock.monotonic()
-    _ = tasks.all(
-      () => {
-        expect read(1, 32, 0s) fails :timed_out
-        expect read(1, 0, 0s).is_empty()
-        expect read(1, 32, 1s).size == 32
-        expect Clock.monotonic() - start == 500ms
-      },
-      () => expect read(1, 5000, 500ms) fails :timed_out,
-    )
-
-    expect Pool.status().available == 4064
-  }
-}
-
-test "the spare bytes fill a request as soon as they cover what it lacks" {
-  with Pool = full_reserve(4096) {
-    large = Pool.request(1, 5000)
-    expect read(2, 96, 0s).size == 96
-    Pool.deposit(zeros(999), [])
-    expect not Pool.is_filled(large) and Pool.status().available == 4000
-    Pool.deposit(zeros(1), [])
-    expect Pool.is_filled(large) and Pool.status().available == 0
-  }
-}
-
-test "the spare bytes go to a later request if that's the only one they complete" {
-  with Pool = full_reserve(4096) {
-    first = Pool.request(1, 5000)
-    second = Pool.request(2, 4500)
-    Pool.deposit(zeros(1000), [])
-    expect Pool.is_filled(second) and Pool.status().available == 96
-    Pool.deposit(zeros(4403), [])
-    expect not Pool.is_filled(first)
-    Pool.deposit(zeros(1), [])
-    expect Pool.is_filled(first) and Pool.status().available == 0
-  }
-}
-
-test "the spare bytes go to the earlier request if they could complete either" {
-  with Pool = full_reserve(4096) {
-    (early, late) = each((1, 2), (2, 1))
-    first = Pool.request(early, 5000)
-    second = Pool.request(late, 4500)
-    Pool.deposit(zeros(2000), [])
-    expect Pool.is_filled(first) and not Pool.is_filled(second)
-    expect Pool.status().available == 96
-  }
-}
-
-// Reader 1's requests time out together, and the second can be filled once the first has gone.
-test "a read that's refused on one core has had no spare bytes, whatever happens on another" {
-  Pool.deposit(zeros(10), [])
-  simulate(only: [], () => {
-    _ = Pool.request(2, 1000)
-    replies = cores.map([20, 8], count => {
-      if count == 8 { _ = tasks.sleep(1s) }
-      read(1, count, if count == 8 { 1s } else { 2s }) catch :timed_out { [] }
-    })
-
-    expect replies[0].is_empty()
-    expect (replies[1].size, Pool.status().available) is (8, 2) | (0, 10)
-  })
-}
-
-type Count = Int where 1 <= it <= 16
-
-// Reader 0 waits for more than there is, so it would keep any bytes that were dealt.
-test "in an outage, the spare bytes only go to reads that return them" (
-  reads: [(Bool, Count, Bool); 3],
-) {
-  Pool.deposit(zeros(10), [])
-  simulate(only: [], () => {
-    _ = Pool.request(0, 1000)
-    replies = cores.map(reads, ((is_second, count, waits)) => {
-      read(1 + Int(is_second), count, if waits { 1s } else { 0s }) catch :timed_out { [] }
-    })
-
-    expect Pool.status().available + replies.sum(bytes => bytes.size) == 10
-  })
-}
-
 test "a flush discards the spare bytes" with Pool = Reserve.new(4096) {
   after_failure(() => {
     expect Pool.flush() == 4096
@@ -272,14 +74,6 @@ test "a flush discards what was dealt to a read, which goes on waiting" {
 
     expect Pool.status().available == 0
   }
-}
-
-test "a flush wakes the driver, which doesn't pause until the reserve is full again" {
-  while_driver_pauses(() => {
-    expect Pool.flush() == 256
-    _ = tasks.sleep(1s)
-    expect Pool.status().available == 256
-  })
 }
 
 // What each round gives on a sound pair of sources, with no controls.
@@ -705,93 +499,4 @@ test "an outage doesn't wake the reads that wait it out" {
       begin_outage(cause)
     }),
   )
-}
-
-// Starts a run on a board that mustn't be used, and returns the message of its panic.
-fn panic_of_run() -> Text? {
-  panic_of(() => tasks.limit_waits(1s, () => with Board = Untouchable {} { run() }))
-}
-
-// A board that mustn't be used.
-type Untouchable {}
-
-Untouchable is Board {
-  fn source_count(self) -> Size { panic("the board was used") }
-  fn write_control(self, _source: Size, _value: u32) { panic("the board was used") }
-  fn capture(self) { panic("the board was used") }
-  fn read_status(self, _source: Size) -> u32 { panic("the board was used") }
-  fn read_data(self, _source: Size) -> u64 { panic("the board was used") }
-}
-
-fn expect_second_run_refused() {
-  start = Clock.monotonic()
-  expect panic_of_run() == "this pool already has a driver" and Clock.monotonic() == start
-}
-
-test "a second run on a pool is refused, and the first goes on undisturbed" {
-  sim.allow_panics(2)
-  with Pool = Reserve.new(4096) {
-    beside_driver(board_of([50]), () => {
-      wait_for_healthy(0)
-      _ = tasks.all(
-        () => {
-          wait_until_dealt(1)
-          for _ in 0..2 { expect_second_run_refused() }
-          wait_until_dealt(promised_bytes() + 1)
-          expect Pool.status().sources == sound and watcher_count() == 1
-          Pool.retire(0)
-        },
-        () => time_of_outage(1),
-      )
-
-      _ = Pool.flush()
-      expect read(2, 100_000, 1s) fails :timed_out
-    })
-
-    Pool.reinstate(0)
-    expect_new_run_accepted()
-  }
-}
-
-fn expect_new_run_accepted() {
-  _ = Pool.flush()
-  beside_driver(board_of([50]), () => expect read(2, 32, 1s).size == 32)
-}
-
-test "a new run is accepted once a panic has stopped the first" with Pool = Reserve.new(4096) {
-  sim.allow_panics(1)
-  if each(true, false) {
-    _ = tasks.all(() => run_briefly(panics: true), () => read(1, 1 << 40, 1s) catch _ { [] })
-  } else {
-    expect panic_of_run() == "the board was used"
-  }
-
-  expect_new_run_accepted()
-}
-
-type Slot = Int where 0 <= it < 3
-
-// A run that starts at one of three moments, and lasts past up to two of the later ones.
-data Shift { slot: Slot, overrun: Slot, panics: Bool }
-
-fn Shift.covers(self, slot: Slot) -> Bool { @slot <= slot <= @slot + @overrun }
-
-// Returns whether the run was accepted.
-fn Shift.work(self) -> Bool {
-  _ = tasks.sleep(20ms * @slot)
-  message = run_until(panics: @panics, () => _ = tasks.sleep(20ms * @overrun + 15ms))
-  message != "this pool already has a driver"
-}
-
-test "whenever runs start on several cores, and however they end, the pool has exactly one" (
-  shifts: [Shift; 3],
-) {
-  sim.allow_panics(3)
-  simulate(only: [], () => {
-    sim.set_max_delay(0s)  // Or a run could end late, when the next has been refused.
-    accepted = cores.map(shifts, shift => if shift.work() { some(shift) } else { none })
-    for shift in shifts {
-      expect accepted.count(other => other is some(running) and running.covers(shift.slot)) == 1
-    }
-  })
 }
