@@ -2,54 +2,11 @@ import ./samples {
   bits_of, interleave, plain_chi_square, random_bits, random_window, window_of, words_of,
 }
 import ./simulated { Cure, Defect, Delay, Period, SimulatedBoard, Symptom }
+import ./tests/driver/polling { Gap, Scripted, board_with, raw_rounds, record_of, run_rounds }
 import ./tests/boards {
   Control, board_of, captures_per_round, controls_of, following_pair, sound_pair,
 }
 import ./window { window_bits }
-
-fn board_with(defects: [Defect], seed: Int = 1) -> SimulatedBoard {
-  board_of([50, 65, 35], defects, seed)
-}
-
-fn Driver.run(edit self, rounds: Int) -> List<u8> {
-  var bytes = List<u8>()
-  for _ in 0..rounds { bytes.append(@poll()) }
-  bytes
-}
-
-test "biased sources start, pass their probation and give even bytes" with Board = board_with([]) {
-  var driver = Driver.new()
-
-  // One round off, two to warm up and four on probation.
-  expect driver.run(7).is_empty()
-  expect driver.health() == List.filled(3, Health { state: :healthy })
-  bytes = driver.run(30)
-  expect bytes.size > 30 * 3 * 370
-  expect (bytes.sum(byte => byte.count_ones()) - 4 * bytes.size).abs()
-    < 2 * (8 * bytes.size).isqrt()
-}
-
-test "each defect is found in its first round, and a restart brings the source back" {
-  cases: List<(Symptom, Int, Fault)> = [
-    (:stuck(false), 0, :stuck),
-    (:stuck(true), 20, :lopsided),
-    (:repeating(777), 0, :repeating),
-    (:repeating(5), 30, :self_correlated),
-    (:following(0, 3), 25, :correlated(0)),
-    (:silent, 0, :silent),
-  ]
-
-  (symptom, flips, fault) = cases[each(0..cases.size)]
-  defect = Defect { source: 1, symptom, flips, start: 10 * captures_per_round, cure: :restart }
-  with Board = board_with([defect]) {
-    var driver = Driver.new()
-    _ = driver.run(11)
-    expect driver.health()[1] == Health { state: :resting, failures: 1, last_fault: fault }
-    expect driver.health()[2] == Health { state: :healthy }
-    _ = driver.run(7)
-    expect driver.health()[1] == Health { state: :healthy, failures: 1, last_fault: fault }
-  }
-}
 
 test "a copy's fault names a source that gave the samples before it" {
   defects = [
@@ -59,7 +16,7 @@ test "a copy's fault names a source that gave the samples before it" {
 
   with Board = board_of([50, 50, 50], defects) {
     var driver = Driver.new()
-    _ = driver.run(11)
+    _ = run_rounds(edit driver, 11)
     expect driver.health().map(health => health.failures) == [1, 1, 1]
     expect driver.health().map(health => health.last_fault)
       == [some(:correlated(1)), some(:correlated(0)), some(:correlated(0))]
@@ -74,7 +31,7 @@ test "a copy's fault names another copy, if that's the one it matches soonest" {
 
   with Board = board_of([50, 50, 50], defects) {
     var driver = Driver.new()
-    _ = driver.run(11)
+    _ = run_rounds(edit driver, 11)
     expect driver.health().map(health => health.failures) == [1, 1, 1]
     expect driver.health().map(health => health.last_fault)
       == [some(:correlated(1)), some(:correlated(0)), some(:correlated(1))]
@@ -91,54 +48,16 @@ test "the source that a copy's fault names needn't be the first that gave the sa
   with Board = board_of([50, 50, 50, 50], defects) {
     var driver = Driver.new()
     driver.retire(0)
-    _ = driver.run(12)
+    _ = run_rounds(edit driver, 12)
     expect driver.health()[3].last_fault == some(:correlated(1))
   }
-}
-
-test "a board whose sources are all bad gives nothing, and keeps being retried" {
-  defects = [
-    Defect { source: 0, symptom: :repeating(5000) },
-    Defect { source: 1, symptom: :silent },
-    Defect { source: 2, symptom: :stuck(true) },
-  ]
-
-  with Board = board_with(defects) {
-    var driver = Driver.new()
-    expect driver.run(80).is_empty()
-    expect driver.health().all(health => health.failures >= 4)
-  }
-}
-
-test "a board with no sources gives nothing" with Board = board_of([]) {
-  var driver = Driver.new()
-  expect driver.run(10).is_empty() and driver.health().is_empty()
-}
-
-test "a new driver restarts sources that were left on" {
-  with Board = board_with([Defect { source: 1, symptom: :stuck(true), cure: :restart }]) {
-    _ = raw_rounds(2)
-    var driver = Driver.new()
-    Board.capture()
-    for source in 0..3 { expect Board.read_status(source) == 0 }
-    _ = driver.run(7)
-    expect driver.health() == List.filled(3, Health { state: :healthy })
-  }
-}
-
-test "stopping turns the sources off" with Board = board_with([]) {
-  var driver = Driver.new()
-  _ = driver.run(4)
-  driver.stop()
-  Board.capture()
-  for source in 0..3 { expect Board.read_status(source) == 0 }
 }
 
 // The same samples would give the same bytes, so a copy that leaks shows as a duplicate.
 fn expect_no_bytes_twice(defects: [Defect], rounds: Int = 24) {
   with Board = board_with(defects) {
     var driver = Driver.new(), seen = Set<u64>()
-    bytes = driver.run(rounds)
+    bytes = run_rounds(edit driver, rounds)
     expect bytes.size > 4000
     for at in 0..=bytes.size - 8 { expect seen.add(bytes.load_le64(at)) }
   }
@@ -159,23 +78,6 @@ test "no bytes come twice from a pattern that's two windows long" {
 
 test "no bytes come twice from a source that gives each window again, inverted" {
   expect_no_bytes_twice([Defect { source: 1, symptom: :repeating(4096), flips: 100 }])
-}
-
-// Reads a board that's never restarted, and returns the windows of each round. The simulation's
-// samples don't depend on the power, so these are what a driver sees on a board with the same seed.
-fn raw_rounds(rounds: Int) -> List<List<Window>> {
-  for source in 0..3 { Board.write_control(source, power_bit) }
-  List.filled_by(rounds, _ => {
-    var windows = List.filled(3, [u64(0); window_words])
-    for word in 0..window_words {
-      Board.capture()
-      for source in 0..3 {
-        if Board.read_status(source) != 0 { windows[source][word] = Board.read_data(source) }
-      }
-    }
-
-    windows
-  })
 }
 
 // Finds the windows that the driver's bytes came from, without asking the health tests. No byte
@@ -286,224 +188,6 @@ test "a source that follows another for just 256 samples is withheld" {
   expect_only_sound_windows([defect], 1)
 }
 
-test "one missed capture fails its window, wherever it falls" {
-  start = 9 * captures_per_round + each(0..captures_per_round)
-  with Board = board_with([Defect { source: 1, symptom: :silent, start, cure: :at(start + 1) }]) {
-    var driver = Driver.new()
-    _ = driver.run(10)
-    expect driver.health()[1] == Health { state: :resting, failures: 1, last_fault: :silent }
-  }
-}
-
-// Wraps a board so that its sources never stop, and still say that they're ready while they're off.
-type Unstoppable {}
-
-Unstoppable is Board {
-  forward source_count, capture, read_status, read_data
-
-  fn write_control(self, source: Size, value: u32) {
-    if value != 0 { Board.write_control(source, value) }
-  }
-}
-
-test "a source that's off is ignored, even if it says that it's ready" {
-  // Source 1 sticks for a round, and copies source 0 in the next, which it spends resting.
-  stuck_at = 9 * captures_per_round
-  off_at = stuck_at + captures_per_round
-  on_at = off_at + captures_per_round
-  board = board_with([
-    Defect { source: 1, symptom: :stuck(true), start: stuck_at, cure: :at(off_at) },
-    Defect { source: 1, symptom: :following(0, 0), start: off_at, cure: :at(on_at) },
-  ])
-
-  with Board = take board {
-    with Board = Unstoppable {} {
-      var driver = Driver.new()
-      _ = driver.run(10)
-      expect driver.health()[1].state is :resting
-      _ = driver.run(5)
-      expect driver.health().all(health => health.state is :healthy)
-      expect driver.health().map(health => health.failures) == [0, 1, 0]
-    }
-  }
-}
-
-test "a source and its follower keep failing, and give nothing" with Board = following_pair() {
-  var driver = Driver.new()
-  expect driver.run(200).is_empty()
-  expect driver.health().map(health => health.failures) == [8, 8]
-}
-
-test "a follower that's retired from the start is never switched on" with Board = following_pair() {
-  var driver = Driver.new()
-  driver.retire(1)
-  expect driver.run(7).is_empty() and driver.poll().size == 418
-  expect 418 + driver.run(192).size == 80_882
-  expect driver.health() == [Health { state: :healthy }, Health { state: :retired }]
-  expect controls_of(1) == [0]
-}
-
-test "retiring a follower that has failed lets its leader recover" with Board = following_pair() {
-  var driver = Driver.new()
-  expect driver.run(4).is_empty()
-  expect driver.health().map(health => health.failures) == [1, 1]
-  driver.retire(1)
-  expect driver.run(7).is_empty() and driver.health()[0].state is :healthy
-  expect driver.poll().size == 419
-  expect driver.health()[1] == Health { state: :retired, failures: 1, last_fault: :correlated(0) }
-  driver.reinstate(1)
-  expect driver.health()[1] == Health { state: :resting, failures: 1, last_fault: :correlated(0) }
-}
-
-test "a number that isn't on the board can't be retired" with Board = sound_pair() {
-  var driver = Driver.new()
-  _ = driver.run(8)
-  number = each(2, -1, Int.max_value())
-  expect driver.retire(number) fails NoSuchSource { number }
-  expect "{NoSuchSource { number }}" == "the board has no source {number}"
-  driver.reinstate(number)
-  expect driver.health() == List.filled(2, Health { state: :healthy })
-  expect driver.run(2).size > 1600
-}
-
-test "retiring and at once reinstating a source restarts it" with Board = sound_pair() {
-  var driver = Driver.new()
-  _ = driver.run(8)
-  driver.retire(0)
-  for source in 0..2 { driver.reinstate(source) }
-  expect driver.health() == [Health { state: :resting }, Health { state: :healthy }]
-  expect controls_of(0) == [0, power_bit, 0]
-
-  polls: List<(Int, State)> = [
-    (419, :starting),
-    (423, :starting),
-    (418, :starting),
-    (418, :on_probation),
-    (413, :on_probation),
-    (421, :on_probation),
-    (422, :healthy),
-    (839, :healthy),
-  ]
-
-  for (size, state) in polls {
-    expect driver.poll().size == size
-    expect driver.health() == [Health { state }, Health { state: :healthy }]
-  }
-
-  expect controls_of(0) == [0, power_bit, 0, power_bit] and controls_of(1) == [0, power_bit]
-}
-
-// Returns the health after each of 60 rounds, in which source 0 rests, fails and then recovers.
-fn course_of_recovery(before_poll: fn(edit Driver)) -> List<List<Health>> {
-  with Board = board_with([Defect { source: 0, symptom: :stuck(true), cure: :at(1500) }]) {
-    var driver = Driver.new()
-    List.filled_by(60, _ => {
-      before_poll(edit driver)
-      _ = driver.poll()
-      driver.health()
-    })
-  }
-}
-
-test "reinstating a source that isn't retired changes no rest or probation" {
-  expect course_of_recovery((edit driver) => driver.reinstate(0))
-    == course_of_recovery((edit _) => {})
-}
-
-test "what a retired source gave is still searched for copies" {
-  with Board = following_pair(delay: 4096, start: 640) {
-    var driver = Driver.new()
-    _ = driver.run(10)
-    driver.retire(0)
-    expect driver.poll().is_empty()
-    expect driver.health()
-      == [Health { state: :retired }, Health { failures: 1, last_fault: :correlated(0) }]
-  }
-}
-
-test "every source can be retired, and none is ever restarted" with Board = sound_pair() {
-  var driver = Driver.new()
-  _ = driver.run(8)
-  for source in [0, 1, 0] { driver.retire(source) }
-  expect driver.run(300).is_empty()
-  expect driver.health() == List.filled(2, Health { state: :retired })
-  for source in 0..2 { expect controls_of(source) == [0, power_bit, 0] }
-}
-
-test "a flush costs one round's bytes, and nothing else" {
-  unflushed = with Board = sound_pair() {
-    var driver = Driver.new()
-    _ = driver.run(9)
-    driver.poll()
-  }
-
-  with Board = sound_pair() {
-    var driver = Driver.new()
-    _ = driver.run(8)
-    driver.flush()
-    expect driver.poll().is_empty()
-    expect driver.health() == List.filled(2, Health { state: :healthy })
-    expect driver.poll() == unflushed and unflushed.size == 841
-  }
-}
-
-test "flushing changes no rest or probation" {
-  expect course_of_recovery((edit driver) => driver.flush()) == course_of_recovery((edit _) => {})
-}
-
-test "what was flushed is still searched for copies" {
-  with Board = following_pair(delay: 4096, start: 640) {
-    var driver = Driver.new()
-    _ = driver.run(10)
-    driver.flush()
-    expect driver.poll().is_empty()
-    expect driver.health()[1] == Health { failures: 1, last_fault: :correlated(0) }
-  }
-}
-
-type Number = Int where 0 <= it < 3
-type Gap = Int where 0 <= it <= 6
-
-// Every source is sound. So its bytes begin with the window of its seventh round after it was new
-// or reinstated, and each window comes out a round late.
-test "the bytes are just those of the windows that no control shut out" (
-  steps: [(Control<Number>, Gap); 10],
-) {
-  raw = with Board = board_with([]) { raw_rounds(steps.sum(((_, gap)) => gap)) }
-  with Board = board_with([]) {
-    var driver = Driver.new(), round = 0, first_unflushed = 0
-    var first_used: List<Int?> = [6, 6, 6]
-    for (control, gap) in steps {
-      match control {
-        :retire(number) => {
-          driver.retire(number)
-          first_used[number] = none
-        }
-        :reinstate(number) => {
-          driver.reinstate(number)
-          if first_used[number] is none { first_used[number] = round + 6 }
-        }
-        :flush => {
-          driver.flush()
-          first_unflushed = round
-        }
-      }
-
-      for _ in 0..gap {
-        var expected = List<u8>()
-        for number in 0..3 {
-          if first_used[number] is some(first) and round > max(first, first_unflushed) {
-            expected.append(extract(raw[round - 1][number]))
-          }
-        }
-
-        expect driver.poll() == expected
-        round += 1
-      }
-    }
-  }
-}
-
 // Wraps a board, and holds the `mask` bits of every word at those of `value`, from capture `start`.
 type StuckBits { mask: u64, value: u64, start: Size = 0, captures: Size = 0 }
 
@@ -538,17 +222,11 @@ Interleaved is Board {
   }
 }
 
-// Returns the count of failures and the last fault of source 0.
-fn Driver.record(self) -> (Size, Text) {
-  health = @health()[0]
-  (health.failures, health.last_fault.map(fault => "{fault}") else "")
-}
-
 test "a source whose low byte is stuck gives nothing" with Board = board_of([50]) {
   with Board = StuckBits { mask: 0xff, value: 0x1d } {
     var driver = Driver.new()
-    expect driver.run(2000).size == 0
-    expect driver.record() == (15, "had a stuck register bit")
+    expect run_rounds(edit driver, 2000).size == 0
+    expect record_of(driver) == (15, "had a stuck register bit")
   }
 }
 
@@ -556,9 +234,9 @@ test "a bit that sticks fails the first window that it's stuck throughout" {
   with Board = board_of([50]) {
     with Board = StuckBits { mask: u64(1) << 63, value: 0, start: 1300 } {
       var driver = Driver.new()
-      expect driver.run(21).size == 5869 and driver.record() == (0, "")
-      expect driver.poll().size == 0 and driver.record() == (1, "had a stuck register bit")
-      expect driver.run(1978).size == 0
+      expect run_rounds(edit driver, 21).size == 5869 and record_of(driver) == (0, "")
+      expect driver.poll().size == 0 and record_of(driver) == (1, "had a stuck register bit")
+      expect run_rounds(edit driver, 1978).size == 0
     }
   }
 }
@@ -566,45 +244,22 @@ test "a bit that sticks fails the first window that it's stuck throughout" {
 test "a source whose bias alternates gives nothing" with Board = board_of([60, 40]) {
   with Board = Interleaved {} {
     var driver = Driver.new()
-    expect driver.run(2000).size == 0
-    expect driver.record() == (15, "biased differently in even and odd samples")
+    expect run_rounds(edit driver, 2000).size == 0
+    expect record_of(driver) == (15, "biased differently in even and odd samples")
   }
 }
 
 test "a steady bias never fails a source" with Board = board_of([30, 50, 70]) {
   var driver = Driver.new()
-  expect driver.run(2000).size == 2_283_874
+  expect run_rounds(edit driver, 2000).size == 2_283_874
   expect driver.health() == List.filled(3, Health { state: :healthy })
 }
 
 test "a period of 64 fails as a pattern, though it holds every register bit still" {
   with Board = board_of([50], [Defect { source: 0, symptom: :repeating(64) }]) {
     var driver = Driver.new()
-    expect driver.run(2000).size == 0
-    expect driver.record() == (15, "repeated a pattern")
-  }
-}
-
-// One source, which is ready as soon as it's switched on. Each time, it gives the words of the next
-// script, or of the last one again, and then only zeros.
-type Scripted { scripts: List<List<u64>>, starts: Size = 0, captures: Size = 0 }
-
-Scripted is Board {
-  fn source_count(self) -> Size { 1 }
-
-  fn write_control(edit self, _source: Size, value: u32) {
-    if value == power_bit { @starts += 1 }
-    @captures = 0
-  }
-
-  fn capture(edit self) { @captures += 1 }
-
-  fn read_status(self, _source: Size) -> u32 {
-    if @starts > 0 { ready_bit } else { 0 }
-  }
-
-  fn read_data(self, _source: Size) -> u64 {
-    @scripts[min(@starts, @scripts.size) - 1].get(@captures - 1) else 0
+    expect run_rounds(edit driver, 2000).size == 0
+    expect record_of(driver) == (15, "repeated a pattern")
   }
 }
 
@@ -653,7 +308,7 @@ test "a window gives bytes exactly when no register bit is stuck and its bias do
   expected = windows[3..max(passes - 1, 3)].flat_map(window => extract(window))
   with Board = Scripted { scripts: [windows.flat_map(window => copy window[..])] } {
     var driver = Driver.new()
-    expect driver.run(1 + min(passes + 1, windows.size)) == expected
+    expect run_rounds(edit driver, 1 + min(passes + 1, windows.size)) == expected
     expect driver.health()[0].failures == Int(passes < windows.size)
   }
 }
@@ -676,7 +331,7 @@ test "a source that gives the same samples after each restart gives their bytes 
   with Board = Scripted { scripts: [sound_words(1), sound_words(1, skipped: each(0, 1000))] } {
     var driver = Driver.new()
     expect driver.fruitful_polls(1, 2000) == List.filled_by(16, i => 6 + i)
-    expect driver.record().1 == "repeated a pattern"
+    expect record_of(driver).1 == "repeated a pattern"
   }
 }
 
@@ -687,7 +342,7 @@ test "a source that I restart myself gives its bytes once too"
   driver.retire(0)
   driver.reinstate(0)
   expect driver.fruitful_polls(13, 2000).is_empty()
-  expect driver.record().1 == "repeated a pattern"
+  expect record_of(driver).1 == "repeated a pattern"
 }
 
 // Where a later start begins in the first one's samples. It may give new ones before it gets to 0.
@@ -713,7 +368,7 @@ test "once a source has been healthy, no replay of its start gives a byte, whate
       match interruption {
         :restart(rounds_off) => {
           driver.retire(0)
-          expect driver.run(rounds_off).is_empty()
+          expect run_rounds(edit driver, rounds_off).is_empty()
           driver.reinstate(0)
         }
         :flush => driver.flush()
@@ -733,10 +388,10 @@ fn passed_starts(seeds: [Int]) -> List<Bool> {
   with Board = Scripted { scripts: seeds.map(seed => sound_words(seed)) } {
     var driver = Driver.new(), passed = List<Bool>()
     for _ in seeds {
-      _ = driver.run(5)
+      _ = run_rounds(edit driver, 5)
       passed.push(driver.health()[0].state is :healthy)
       driver.retire(0)
-      _ = driver.run(5)
+      _ = run_rounds(edit driver, 5)
       driver.reinstate(0)
     }
 
@@ -750,8 +405,8 @@ test "the window that made a source healthy is only remembered until another doe
 
 test "a new driver remembers nothing" with Board = Scripted { scripts: [sound_words(1)] } {
   var first = Driver.new()
-  bytes = first.run(10)
+  bytes = run_rounds(edit first, 10)
   first.stop()
   var second = Driver.new()
-  expect second.run(10) == bytes and not bytes.is_empty()
+  expect run_rounds(edit second, 10) == bytes and not bytes.is_empty()
 }
