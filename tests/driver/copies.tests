@@ -1,7 +1,7 @@
 // That no byte comes from a glitch or a copy, and which source a copy's fault names.
 
 import /board { Board }
-import /driver { Driver }
+import /driver { Driver, Health }
 import /extract { extract }
 import /simulated { Cure, Defect, Delay, Period, Symptom }
 import ../boards { board_of, captures_per_round }
@@ -140,6 +140,25 @@ test "no bytes come twice from a source that goes on copying through its restart
   ]
 
   expect_no_bytes_twice(defects, rounds: 40)
+}
+
+test "a copy from beyond the recent rounds fails at the window that made its original healthy" {
+  defects = [
+    Defect { source: 1, symptom: :following(0, 12_288) },
+    Defect { source: 2, symptom: :following(1, 12_288) },
+  ]
+
+  with Board = board_of([50, 50, 50], defects) {
+    var driver = Driver.new()
+    driver.retire(1)
+    expect run_rounds(edit driver, 7).is_empty()
+    for size in [844, 831, 836, 840, 841, 0] { expect driver.poll().size == size }
+    expect driver.health() == [
+      Health { failures: 1, last_fault: :correlated(2) },
+      Health { state: :retired },
+      Health { failures: 1, last_fault: :correlated(0) },
+    ]
+  }
 }
 
 test "a copy's fault names a source that gave the samples before it" {

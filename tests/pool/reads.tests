@@ -13,6 +13,15 @@ test "a read waits for the sources to start, and may be larger than the reserve"
   expect Pool.status().sources.is_empty()
 }
 
+test "a reserve with a capacity of 0 serves a read that waits, and keeps nothing"
+    with Pool = Reserve.new(0) {
+  beside_driver(board_of([50]), () => {
+    expect read(1, 32, 1s).size == 32
+    expect read(1, 32, 0s) fails :timed_out
+    expect Pool.status().available == 0 and Pool.flush() == 0
+  })
+}
+
 test "a read waits however short its timeout is, so long as it's above zero" {
   while_driver_pauses(() => expect read(1, 5000, each(500us, 1us)).size == 5000)
 }

@@ -8,10 +8,28 @@ import /driver { Driver, Health, State }
 import /noise { NoSuchSource, Pool, Reserve, Status, has_waiting, read, run }
 import ../boards { Control, board_of, controls_of, following_pair, sound_pair }
 import ./running {
-  Number, Plan, beside_driver, retire, run_under, wait_until_dealt, while_driver_pauses,
+  Number, Plan, beside_driver, retire, run_under, wait_for_healthy, wait_until_dealt,
+  while_driver_pauses,
 }
 
 with Pool = Reserve.new(256)
+
+// Wraps a board, and notes each value that's written to source 1, after how many captures.
+type Logbook { captures: Size = 0, writes: List<(Size, u32)> = [] }
+
+Logbook is Board {
+  forward source_count, read_status, read_data
+
+  fn capture(edit self) {
+    @captures += 1
+    Board.capture()
+  }
+
+  fn write_control(edit self, source: Size, value: u32) {
+    if source == 1 { @writes.push((@captures, value)) }
+    Board.write_control(source, value)
+  }
+}
 
 test "the status shows a control at once, and the bytes in the pool stay" {
   while_driver_pauses(() => {
@@ -72,6 +90,27 @@ test "a retired source keeps its count and last fault, even in a later run" {
   })
 }
 
+test "a source that's reinstated and retired again between runs keeps its count and last fault"
+    with Pool = Reserve.new(4096) {
+  beside_driver(following_pair(), plan: [(256, :retire(1))], () => wait_for_healthy(0))
+  Pool.reinstate(1)
+  Pool.retire(1)
+  tasks.cancel_when(
+    () => {
+      wait_for_healthy(0)
+      retired = Health { state: :retired, failures: 1, last_fault: :correlated(0) }
+      expect Pool.status().sources == [Health { state: :healthy }, retired]
+      expect retired.last_fault.map(fault => "{fault}") == "correlated with source 0"
+    },
+    () => with Board = following_pair() {
+      with Board = Logbook {} {
+        run()
+        expect Board.writes.all(((_, value)) => value == 0)
+      }
+    },
+  )
+}
+
 // The pair first fails in round 3.
 test "a failure in the round that's under way doesn't count against a source that's retired" {
   var plan: Plan = [(3 * 64 + 1, :retire(1))]
@@ -84,6 +123,23 @@ test "a failure in the round that's under way doesn't count against a source tha
     () => with Board = following_pair() {
       run_under(plan)
       expect controls_of(0).count(value => value == power_bit) == 2
+    },
+  )
+}
+
+test "a source that's retired in the round in which it fails is switched off once, and stays off"
+    with Pool = Reserve.new(4096) {
+  tasks.cancel_when(
+    () => {
+      wait_for_healthy(0)
+      recovered = Health { state: :healthy, failures: 1, last_fault: :correlated(1) }
+      expect Pool.status().sources == [recovered, Health { state: :retired }]
+    },
+    () => with Board = following_pair() {
+      with Board = Logbook {} {
+        run_under([(193, :retire(1))])
+        expect Board.writes == [(0, 0), (64, power_bit), (256, 0), (Board.captures, 0)]
+      }
     },
   )
 }

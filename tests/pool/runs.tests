@@ -28,8 +28,8 @@ Untouchable is Board {
 }
 
 // Starts a run on a board that mustn't be used, and returns the message of its panic.
-fn panic_of_run() -> Text? {
-  panic_of(() => tasks.limit_waits(1s, () => with Board = Untouchable {} { run() }))
+fn panic_of_run(deadline: Duration = 1s) -> Text? {
+  panic_of(() => tasks.limit_waits(deadline, () => with Board = Untouchable {} { run() }))
 }
 
 fn expect_second_run_refused() {
@@ -65,6 +65,17 @@ test "a second run on a pool is refused, and the first goes on undisturbed" {
     Pool.reinstate(0)
     expect_new_run_accepted()
   }
+}
+
+test "a second run is refused even in a task that's already canceled"
+    with Pool = Reserve.new(4096) {
+  sim.allow_panics(1)
+  beside_driver(board_of([50]), () => {
+    wait_for_healthy(0)
+    expect panic_of_run(deadline: 0s) == "this pool already has a driver"
+    expect Pool.status().sources == sound
+    expect read(1, 10_000, 1s).size == 10_000
+  })
 }
 
 test "a new run is accepted once a panic has stopped the first" with Pool = Reserve.new(4096) {
