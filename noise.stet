@@ -11,7 +11,7 @@ import tasks { Notify }
 import ./board { Board, power_bit }
 import ./controls { Controls }
 import ./driver { Driver, Health, Orders }
-import ./shares { Shares, Ticket }
+import ./shares { Shares, Ticket, Waiter }
 
 pub type NoSuchSource = driver.NoSuchSource
 pub type Reader = shares.Reader
@@ -32,8 +32,14 @@ ReadError is Shown {
   }
 }
 
-// However a read ends, even if its task is stopped, its share goes back to the other readers.
+// If a read's task is stopped before it can finish, its share still goes back to the other readers.
 unique type Waiting { ticket: Ticket } cleanup Pool.withdraw(ticket)
+
+fn Waiting.finish(take self) -> List<u8>? {
+  bytes = Pool.finish(@ticket)
+  @cancel_cleanup()
+  bytes
+}
 
 // Returns exactly `count` random bytes, or fails and gives none. If the reserve doesn't have
 // them, or the reader already has a request waiting, it waits for up to `timeout`, which may be
@@ -79,9 +85,7 @@ pub fn read(
   // Only a read that asked to fail in an outage takes any notice of one, and it only fails so if
   // the pool has said that it met one.
   claim if not fail_in_outage {
-    Pool.is_in_outage never called
-      and Pool.watch_for_outage never called
-      and Pool.is_watching never called
+    Pool.is_in_outage never called and Pool.is_watching never called
   }
 
   claim if fails :no_healthy_source {
@@ -91,9 +95,7 @@ pub fn read(
   // It makes no request if it's made in an outage, and otherwise has the pool watch for one.
   claim if fail_in_outage { Pool.is_in_outage called }
   claim if Pool.is_in_outage returned true { Pool.request never called and not fails :timed_out }
-  claim before Pool.signal(ticket) {
-    if fail_in_outage { Pool.watch_for_outage(ticket) called }
-  }
+  claim before Pool.request(_, _, watches) { watches == fail_in_outage }
 
   // This is asked first, or the read could be refused though another core had just made its bytes
   // spare, before the outage began.
@@ -103,14 +105,13 @@ pub fn read(
   if gives_up { refuse(:no_healthy_source) }
   if timeout <= 0s { refuse(:timed_out) }
 
-  waiting = Waiting { ticket: Pool.request(reader, count) }
-  if fail_in_outage { Pool.watch_for_outage(waiting.ticket) }
-  _ = Pool.signal(waiting.ticket).wait_until(timeout, () => {
+  waiting = Waiting { ticket: Pool.request(reader, count, fail_in_outage) }
+  _ = waiting.ticket.waiter.signal.wait_until(timeout, () => {
     Pool.is_filled(waiting.ticket) or (fail_in_outage and not Pool.is_watching(waiting.ticket))
   })
 
   met_outage = fail_in_outage and not Pool.is_watching(waiting.ticket)
-  if Pool.finish(waiting.ticket) is some(bytes) { return bytes }
+  if waiting.finish() is some(bytes) { return bytes }
   if tasks.is_canceled() { fail :canceled }
   fail if met_outage { :no_healthy_source } else { :timed_out }
 }

@@ -20,9 +20,6 @@ pub unique port type Reserve {
   // The requests that were filled before a flush, with bytes that no other may have.
   set_aside: Map<Ticket, List<u8>> = Map(),
 
-  // Each read has its own signal, so that filling one doesn't wake a whole crowd.
-  signals: Map<Ticket, Notify> = Map(),
-
   // The requests that give up in an outage, and haven't met one yet.
   watchers: Set<Ticket> = Set(),
 }
@@ -271,8 +268,16 @@ internal fn Reserve.take_available(edit self, reader: Reader, count: Size) -> Li
   @hand_out(count)
 }
 
-internal fn Reserve.request(edit self, reader: Reader, count: Size) -> Ticket uses tasks {
+// The ticket's signal is woken when the request is filled, or meets an outage that it fails in.
+internal fn Reserve.request(
+  edit self,
+  reader: Reader,
+  count: Size,
+  fail_in_outage: Bool = false,
+) -> Ticket uses tasks {
   claim result.reader == reader and result.count == count
+  claim result.waiter.fail_in_outage == fail_in_outage
+  claim if fail_in_outage { @is_watching(result) or @is_in_outage() }
   claim if (old self).is_settled() {
     @is_filled(result) == (count <= (old self).available() and not (old @shares).has_line(reader))
       and @available() == (old self).available() - if @is_filled(result) { count } else { 0 }
@@ -281,7 +286,10 @@ internal fn Reserve.request(edit self, reader: Reader, count: Size) -> Ticket us
   // The ticket is a new one.
   claim not (old self).is_open(result) and not (old self).is_closed(result)
 
-  ticket = @shares.request(reader, count)
+  ticket = @shares.request(reader, count, Waiter { signal: Notify.new(), fail_in_outage })
+
+  // Another core may already have begun an outage.
+  if fail_in_outage and not @controls.is_in_outage() { @watchers.add(ticket) }
 
   // The spare bytes may be enough by now, if another core has acted since the read tried them.
   spec asked = @shares
@@ -298,8 +306,9 @@ internal fn Reserve.is_filled(self, ticket: Ticket) -> Bool {
   @shares.is_filled(ticket) or @set_aside.has(ticket)
 }
 
-// Collects a request if it has been filled, and otherwise withdraws it. That's one call of the
-// pool, or another core could spend the spare bytes on a read that's about to be refused.
+// Collects a request if it has been filled, and otherwise withdraws it, so nothing of it is left
+// either way. That's one call of the pool, or another core could spend the spare bytes on a read
+// that's about to be refused.
 internal fn Reserve.finish(edit self, ticket: Ticket) -> List<u8>? uses tasks {
   claim (result is not none) == (old self).is_filled(ticket)
   claim if result is some(bytes) { hands_over(old self, self, ticket, bytes) }
@@ -308,6 +317,7 @@ internal fn Reserve.finish(edit self, ticket: Ticket) -> List<u8>? uses tasks {
   }
 
   // The request is over either way, and is only collected once.
+  claim not @is_watching(ticket)
   claim if (old self).is_open(ticket) { @is_closed(ticket) }
   claim if result is not none { not (old self).is_closed(ticket) }
   claim keeps_others_filled(old self, self, ticket) and keeps_other_watches(old self, self, ticket)
@@ -315,6 +325,7 @@ internal fn Reserve.finish(edit self, ticket: Ticket) -> List<u8>? uses tasks {
     if other != ticket and (old self).is_open(other) { @is_open(other) }
   }
 
+  _ = @watchers.swap_remove(ticket)
   bytes = @collect(ticket)
   if bytes is none { @withdraw(ticket) }
   bytes
@@ -346,7 +357,6 @@ internal fn Reserve.withdraw(edit self, ticket: Ticket) uses tasks {
   claim keeps_others_filled(old self, self, ticket) and keeps_other_watches(old self, self, ticket)
   claim @bytes.size == min(old @bytes.size, @shares.promised + @capacity)
 
-  _ = @signals.swap_remove(ticket)
   _ = @watchers.swap_remove(ticket)
   _ = @set_aside.swap_remove(ticket)
   spare = @available()
@@ -363,30 +373,13 @@ internal fn Reserve.is_low(self) -> Bool { @shares.has_waiting() or 2 * @availab
 
 internal fn Reserve.low_signal(self) -> Notify { @low }
 
-// The signal is woken when the request is filled, or meets an outage that it's watching for. It's
-// kept until the request is withdrawn.
-internal fn Reserve.signal(edit self, ticket: Ticket) -> Notify uses tasks {
-  @signals.get_or_insert(ticket, Notify.new())
-}
-
-// The watch ends at the first outage, which another core may already have begun.
-internal fn Reserve.watch_for_outage(edit self, ticket: Ticket) {
-  claim @is_watching(ticket) or @is_in_outage()
-
-  if not @controls.is_in_outage() { @watchers.add(ticket) }
-}
-
 internal fn Reserve.is_watching(self, ticket: Ticket) -> Bool { @watchers.has(ticket) }
 
 // If there's an outage, ends every watch and wakes just those reads. It follows each change to the
 // sources that the status shows.
 fn Reserve.announce_any_outage(edit self) {
   if @watchers.is_empty() or not @controls.is_in_outage() { return }
-  for ticket in replace(edit @watchers, Set()) { @wake(ticket) }
-}
-
-fn Reserve.wake(self, ticket: Ticket) {
-  if @signals.get(ticket) is some(signal) { signal.wake_all() }
+  for ticket in replace(edit @watchers, Set()) { ticket.waiter.signal.wake_all() }
 }
 
 fn Reserve.available(self) -> Size { @bytes.size - @shares.promised }
@@ -428,7 +421,7 @@ fn Reserve.settle(edit self, fresh: Size) {
   var filled = @shares.deal(fresh)
   spec dealt = @shares
   filled.append(@shares.top_up(@available()))
-  for ticket in filled { @wake(ticket) }
+  for ticket in filled { ticket.waiter.signal.wake_all() }
 
   surplus = @available() - @capacity
   if surplus > 0 {

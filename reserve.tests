@@ -246,9 +246,7 @@ test "the pool agrees with a slow model about who gets the spare bytes and the n
         expect read(reader, count, 0s, fail_in_outage) fails :timed_out
       }
       :request(reader, count, fail_in_outage) => {
-        ticket = Pool.request(reader, count)
-        if fail_in_outage { Pool.watch_for_outage(ticket) }
-        tickets.push(ticket)
+        tickets.push(Pool.request(reader, count, fail_in_outage))
         model.request(reader, count, fail_in_outage)
       }
       :finish(choice) => if not tickets.is_empty() {

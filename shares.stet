@@ -7,13 +7,24 @@ part line, fairness, spare
 must only panic explicitly
 
 import sorted { SortedMap }
+import tasks { Notify }
 
 const max_size = 1 << 56
 
 // Names whoever is owed a fair share, such as a member or a connection. The program chooses it.
 pub type Reader = Int
 
-internal type Ticket { pub readonly reader: Reader, number: Size, pub readonly count: Size }
+// The read that waits for a request. Each has its own signal, so that filling one doesn't wake a
+// whole crowd.
+internal data Waiter { signal: Notify, fail_in_outage: Bool }
+
+// It has all that never changes about a request, so the pool needs no other record of that.
+internal type Ticket {
+  pub readonly reader: Reader,
+  number: Size,
+  pub readonly count: Size,
+  pub readonly waiter: Waiter,
+}
 
 pub type Shares {
   // Only a reader who has an unfilled request has a line.
@@ -132,14 +143,14 @@ pub fn Shares.any_filled(self) -> Ticket? {
 }
 
 // Adds a request behind the reader's others.
-pub fn Shares.request(edit self, reader: Reader, count: Size) -> Ticket {
+pub fn Shares.request(edit self, reader: Reader, count: Size, waiter: Waiter) -> Ticket {
   require count > 0
   claim result.reader == reader and result.count == count and @promised == old @promised
-  claim result.number == @next_number and keeps_places(old self, self)
+  claim result.waiter == waiter and result.number == @next_number and keeps_places(old self, self)
   claim joins_line(old self, self, result)
   claim @is_open(result) and not (old self).is_open(result) and not (old self).is_closed(result)
 
-  ticket = Ticket { reader, number: @new_number(), count }
+  ticket = Ticket { reader, number: @new_number(), count, waiter }
   if not @lines.has(reader) {
     @lines[reader] = Line { turn: ticket.number, requests: Deque() }
     _ = @turns.put(ticket.number, reader)

@@ -1,3 +1,7 @@
+fn Shares.ask(edit self, reader: Reader, count: Size) -> Ticket {
+  @request(reader, count, Waiter { signal: Notify.new(), fail_in_outage: false })
+}
+
 fn Shares.granted(self, ticket: Ticket) -> Int {
   if @is_filled(ticket) { return ticket.count }
   line = @lines.get(ticket.reader) else return 0
@@ -8,8 +12,8 @@ fn Shares.granted(self, ticket: Ticket) -> Int {
 
 test "a small request isn't held up by a large one that came first" {
   var shares = Shares.new()
-  large = shares.request(1, 1_000_000)
-  small = shares.request(2, 16)
+  large = shares.ask(1, 1_000_000)
+  small = shares.ask(2, 16)
   expect shares.deal(30).is_empty()
   expect shares.deal(70) == [small]
   expect shares.is_filled(small) and shares.granted(large) == 84
@@ -17,8 +21,8 @@ test "a small request isn't held up by a large one that came first" {
 
 test "many requests earn a reader no more than one does" {
   var shares = Shares.new(), greedy = List<Ticket>()
-  for _ in 0..50 { greedy.push(shares.request(1, 10)) }
-  modest = shares.request(2, 500)
+  for _ in 0..50 { greedy.push(shares.ask(1, 10)) }
+  modest = shares.ask(2, 500)
   _ = shares.deal(200)
   expect shares.granted(modest) == 100
   expect greedy.find_where(ticket => not shares.is_filled(ticket)) == 10
@@ -26,9 +30,9 @@ test "many requests earn a reader no more than one does" {
 
 test "a stream of newcomers can't starve a reader, even when bytes come singly" {
   var shares = Shares.new()
-  patient = shares.request(0, 10)
+  patient = shares.ask(0, 10)
   for newcomer in 1..=55 {
-    _ = shares.request(newcomer, 1)
+    _ = shares.ask(newcomer, 1)
     _ = shares.deal(1)
   }
 
@@ -60,7 +64,7 @@ test "shares agree with dealing one byte at a time" (steps: List<Step>) {
   for step in steps {
     match step {
       :request(reader, count) => {
-        tickets.push(shares.request(reader, count))
+        tickets.push(shares.ask(reader, count))
         model.wishes.push(Wish { reader, count })
         model.queue.push_unique(reader)
       }

@@ -3,7 +3,9 @@
 import cores
 import sim
 import tasks
-import /noise { Pool, Reserve, full_reserve, has_no_duplicates, read, signal_count, zeros }
+import /noise {
+  Pool, Reserve, full_reserve, has_no_duplicates, has_waiting, promised_bytes, read, zeros,
+}
 import ../boards { board_of }
 import ./running { beside_driver, panic_of, planted_bug }
 
@@ -83,7 +85,7 @@ test "a reader that's stopped while it waits gives its share back" {
 
 test "a reader that's stopped once it's filled gives up all its bytes, even the spare ones" {
   Pool.deposit(zeros(10), [])
-  other = Pool.request(2, 100)
+  other = Pool.request(2, 100, fail_in_outage: false)
   stop_reader(count: 12, () => {
     // Each reader is dealt 2, and the spare bytes complete reader 1.
     Pool.deposit(zeros(4), [])
@@ -120,7 +122,7 @@ test "a crowd isn't all woken for each request that's filled" {
 
     // A request is looked at as it starts to wait, and as it ends.
     expect Pool.is_filled.calls.size <= 2 * Pool.request.calls.size
-    expect signal_count() == 0
+    expect promised_bytes() == 0 and not has_waiting()
   }
 }
 

@@ -56,7 +56,7 @@ test "a reader's small read waits behind its large one, and is filled when that 
 
 test "the spare bytes fill a request as soon as they cover what it lacks" {
   with Pool = full_reserve(4096) {
-    large = Pool.request(1, 5000)
+    large = Pool.request(1, 5000, fail_in_outage: false)
     expect read(2, 96, 0s).size == 96
     Pool.deposit(zeros(999), [])
     expect not Pool.is_filled(large) and Pool.status().available == 4000
@@ -67,8 +67,8 @@ test "the spare bytes fill a request as soon as they cover what it lacks" {
 
 test "the spare bytes go to a later request if that's the only one they complete" {
   with Pool = full_reserve(4096) {
-    first = Pool.request(1, 5000)
-    second = Pool.request(2, 4500)
+    first = Pool.request(1, 5000, fail_in_outage: false)
+    second = Pool.request(2, 4500, fail_in_outage: false)
     Pool.deposit(zeros(1000), [])
     expect Pool.is_filled(second) and Pool.status().available == 96
     Pool.deposit(zeros(4403), [])
@@ -81,8 +81,8 @@ test "the spare bytes go to a later request if that's the only one they complete
 test "the spare bytes go to the earlier request if they could complete either" {
   with Pool = full_reserve(4096) {
     (early, late) = each((1, 2), (2, 1))
-    first = Pool.request(early, 5000)
-    second = Pool.request(late, 4500)
+    first = Pool.request(early, 5000, fail_in_outage: false)
+    second = Pool.request(late, 4500, fail_in_outage: false)
     Pool.deposit(zeros(2000), [])
     expect Pool.is_filled(first) and not Pool.is_filled(second)
     expect Pool.status().available == 96
@@ -101,7 +101,7 @@ test "a read that can't wait doesn't keep the reserve from a reader on another c
 test "a read that's refused on one core has had no spare bytes, whatever happens on another" {
   Pool.deposit(zeros(10), [])
   simulate(only: [], () => {
-    _ = Pool.request(2, 1000)
+    _ = Pool.request(2, 1000, fail_in_outage: false)
     replies = cores.map([20, 8], count => {
       if count == 8 { _ = tasks.sleep(1s) }
       read(1, count, if count == 8 { 1s } else { 2s }) catch :timed_out { [] }
@@ -120,7 +120,7 @@ test "in an outage, the spare bytes only go to reads that return them" (
 ) {
   Pool.deposit(zeros(10), [])
   simulate(only: [], () => {
-    _ = Pool.request(0, 1000)
+    _ = Pool.request(0, 1000, fail_in_outage: false)
     replies = cores.map(reads, ((is_second, count, waits)) => {
       read(1 + Int(is_second), count, if waits { 1s } else { 0s }) catch :timed_out { [] }
     })
