@@ -1,13 +1,11 @@
 // Keeps what an operator has told the pool, until the driver hears of it before its next round.
-// Meanwhile it shows the sources as they'll be then.
+// Meanwhile it has the lookout show the sources as they'll be then.
 
 import ./driver { Health, NoSuchSource, Orders }
+import ./lookout { Lookout, keeps_watches }
 import ./source { OffHealth }
 
 internal type Controls {
-  // This is empty until a run's first round has ended.
-  pub readonly health: List<Health> = [],
-
   // The health that each number was given when it was last retired or reinstated.
   resets: Map<Int, OffHealth> = Map(),
 
@@ -43,37 +41,39 @@ internal fn Controls.retired(self) -> List<Int> {
   @resets.keys().filter(number => @is_retired(number)).sorted()
 }
 
-internal fn Controls.is_in_outage(self) -> Bool {
-  not @health.any(health => health.state is :healthy)
-}
-
-internal fn Controls.retire(edit self, number: Int) fails NoSuchSource {
-  claim fails == (old @health.size > 0 and not (0 <= number < old @health.size))
+internal fn Controls.retire(edit self, number: Int, edit lookout: Lookout) fails NoSuchSource {
+  claim fails == (old lookout.sources.size > 0 and not (0 <= number < old lookout.sources.size))
   claim if fails or (old self).is_retired(number) {
-    identical(self, old self)
+    identical(self, old self) and identical(lookout, old lookout)
   } else {
     @is_retired(number) and @due.resets.has(number) and @is_round_spoiled
   }
 
+  claim keeps_watches(old lookout, lookout, ended: none)
   claim every other: Int {
     other == number or @is_retired(other) == (old self).is_retired(other)
   }
 
-  if not @health.is_empty() and not (0 <= number < @health.size) { fail NoSuchSource { number } }
+  shown = lookout.sources
+  if not shown.is_empty() and not (0 <= number < shown.size) { fail NoSuchSource { number } }
   if @is_retired(number) { return }
-  known: Health = @health.get(number) else @resets.get(number) else Health {}
-  @reset(number, Health { ..known, state: :retired })
+  known: Health = shown.get(number) else @resets.get(number) else Health {}
+  @reset(number, Health { ..known, state: :retired }, edit lookout)
   @is_round_spoiled = true
 }
 
-internal fn Controls.reinstate(edit self, number: Int) {
-  claim if not (old self).is_retired(number) { identical(self, old self) }
+internal fn Controls.reinstate(edit self, number: Int, edit lookout: Lookout) {
+  claim if not (old self).is_retired(number) {
+    identical(self, old self) and identical(lookout, old lookout)
+  }
+
+  claim keeps_watches(old lookout, lookout, ended: none)
   claim every other: Int {
     @is_retired(other) == (other != number and (old self).is_retired(other))
   }
 
   if @is_retired(number) {
-    @reset(number, Health { ..@resets[number], state: :resting })
+    @reset(number, Health { ..@resets[number], state: :resting }, edit lookout)
   }
 }
 
@@ -88,24 +88,25 @@ internal fn Controls.take_orders(edit self) -> Orders {
 }
 
 // Ends a round. What it did to a source that's about to be reset doesn't count.
-internal fn Controls.report(edit self, take health: List<Health>) {
-  @health = health
-  for number in 0..@health.size {
-    if @due.resets.get(number) is some(given) { @health[number] = given }
+internal fn Controls.report(self, take health: List<Health>, edit lookout: Lookout) {
+  for number in 0..health.size {
+    if @due.resets.get(number) is some(given) { health[number] = given }
   }
+
+  lookout.show(health)
 }
 
 // The next run has a new driver, which has to be told of every retirement.
-internal fn Controls.end_run(edit self) {
+internal fn Controls.end_run(edit self, edit lookout: Lookout) {
   claim every number: Int { @due.resets.has(number) == @is_retired(number) }
 
-  @health.clear()
+  lookout.show([])
   @resets.retain((_, health) => health.state is :retired)
   @due.resets = @resets
 }
 
-fn Controls.reset(edit self, number: Int, health: OffHealth) {
+fn Controls.reset(edit self, number: Int, health: OffHealth, edit lookout: Lookout) {
   @resets[number] = health
   @due.resets[number] = health
-  if 0 <= number < @health.size { @health[number] = health }
+  lookout.show_one(number, health)
 }

@@ -11,6 +11,7 @@ import tasks { Notify }
 import ./board { Board, power_bit }
 import ./controls { Controls }
 import ./driver { Driver, Health, Orders }
+import ./lookout { Lookout, keeps_watches }
 import ./shares { Shares, Ticket, Waiter }
 
 pub type NoSuchSource = driver.NoSuchSource

@@ -6,7 +6,7 @@ with Pool = Reserve.new(256)
 pub fn promised_bytes() -> Size { Pool.shares.promised }
 pub fn has_waiting() -> Bool { Pool.shares.has_waiting() }
 pub fn has_line(reader: Reader) -> Bool { Pool.shares.has_line(reader) }
-pub fn watcher_count() -> Size { Pool.watchers.size }
+pub fn watcher_count() -> Size { Pool.lookout.watchers.size }
 
 pub const sound: List<Health> = [Health { state: :healthy }]
 

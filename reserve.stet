@@ -14,14 +14,12 @@ pub unique port type Reserve {
   capacity: Size,
   shares: Shares = Shares.new(),
   controls: Controls = Controls.new(),
+  lookout: Lookout = Lookout.new(),
   low: Notify,         // Wakes the driver.
   run: RunId? = none,  // The run that drives the pool, if one does.
 
   // The requests that were filled before a flush, with bytes that no other may have.
   set_aside: Map<Ticket, List<u8>> = Map(),
-
-  // The requests that give up in an outage, and haven't met one yet.
-  watchers: Set<Ticket> = Set(),
 }
   // Nothing else adds, changes or reorders a byte.
   claim every method except [deposit] { is_start_of(@bytes, old @bytes) }
@@ -65,14 +63,9 @@ pub unique port type Reserve {
   // A run has the pool until it ends.
   claim every method except [begin_run, end_run] { @run == old @run }
 
-  // No request is left watching for an outage that has begun.
-  claim every method {
-    if (old self).has_announced() { @has_announced() }
-  }
-
   // Short of an outage, a watch lasts as long as its request.
   claim every method except [finish, withdraw] {
-    @is_in_outage() or every ticket in old @watchers { @is_watching(ticket) }
+    keeps_watches(old @lookout, @lookout, ended: none)
   }
 
 // - `available`: the spare bytes, which a reader with no request waiting can have at once.
@@ -89,8 +82,6 @@ spec fn Reserve.is_settled(self) -> Bool {
   spare = @bytes.size - @shares.promised
   spare <= @capacity and @shares.can_complete_none(spare)
 }
-
-spec fn Reserve.has_announced(self) -> Bool { not @is_in_outage() or @watchers.is_empty() }
 
 // The `fresh` bytes were dealt fairly, all of them unless nobody wanted more. Any others only went
 // to requests that they completed.
@@ -138,22 +129,17 @@ spec fn keeps_others_filled(before: Reserve, after: Reserve, ticket: Ticket) -> 
   }
 }
 
-spec fn keeps_other_watches(before: Reserve, after: Reserve, ticket: Ticket) -> Bool {
-  after.is_in_outage()
-    or every other in before.watchers { other == ticket or after.is_watching(other) }
-}
-
 // Makes an empty reserve, which keeps up to `capacity` bytes that nobody has asked for yet. A
 // request may be larger than that.
 pub fn Reserve.new(capacity: Size) -> Reserve uses tasks {
-  claim result.bytes.is_empty() and result.is_settled() and result.has_announced()
+  claim result.bytes.is_empty() and result.is_settled()
   claim result.run is none
 
   Reserve { capacity, low: Notify.new() }
 }
 
 pub fn Reserve.status(self) -> Status {
-  Status { available: @available(), sources: @controls.health, retired: @controls.retired() }
+  Status { available: @available(), sources: @lookout.sources, retired: @controls.retired() }
 }
 
 // Takes a source out of use until it's reinstated, in this run of the driver and later ones. It
@@ -163,15 +149,13 @@ pub fn Reserve.retire(edit self, number: Int) fails NoSuchSource uses tasks {
   claim if succeeds { @is_retired(number) }
   claim if @is_retired(number) and not (old self).is_retired(number) { @controls.is_round_spoiled }
 
-  @controls.retire(number)
-  @announce_any_outage()
+  @controls.retire(number, edit @lookout)
 }
 
 // Has a retired source start as on a new driver, though it keeps its count of failures and its last
 // fault. Does nothing for any other number.
 pub fn Reserve.reinstate(edit self, number: Int) uses tasks {
-  @controls.reinstate(number)
-  @announce_any_outage()
+  @controls.reinstate(number, edit @lookout)
 }
 
 // Discards all that was captured before now: the spare bytes, those dealt to waiting requests, the
@@ -207,7 +191,7 @@ internal fn Reserve.is_retired(self, number: Int) -> Bool { @controls.is_retired
 internal fn Reserve.is_in_outage(self) -> Bool {
   claim result == every health in @status().sources { health.state is not :healthy }
 
-  @controls.is_in_outage()
+  @lookout.is_in_outage()
 }
 
 // Returns false if the pool already has a driver. That's one call of the pool, or two cores could
@@ -239,8 +223,7 @@ internal fn Reserve.deposit(edit self, bytes: [u8], take health: List<Health>) u
       and is_shared_out(old @shares, @shares, bytes.size)
   }
 
-  @controls.report(health)
-  @announce_any_outage()
+  @controls.report(health, edit @lookout)
   if @controls.is_round_spoiled { return }
   @bytes.extend(bytes)
   @peak_size = max(@peak_size, @bytes.size)
@@ -253,8 +236,7 @@ internal fn Reserve.end_run(edit self, id: RunId) uses tasks {
 
   if @run != id { return }
   @run = none
-  @controls.end_run()
-  @announce_any_outage()
+  @controls.end_run(edit @lookout)
 }
 
 // Takes `count` bytes if that many are spare, unless that would pass the reader's own requests.
@@ -287,9 +269,7 @@ internal fn Reserve.request(
   claim not (old self).is_open(result) and not (old self).is_closed(result)
 
   ticket = @shares.request(reader, count, Waiter { signal: Notify.new(), fail_in_outage })
-
-  // Another core may already have begun an outage.
-  if fail_in_outage and not @controls.is_in_outage() { @watchers.add(ticket) }
+  @lookout.watch(ticket)
 
   // The spare bytes may be enough by now, if another core has acted since the read tried them.
   spec asked = @shares
@@ -320,12 +300,13 @@ internal fn Reserve.finish(edit self, ticket: Ticket) -> List<u8>? uses tasks {
   claim not @is_watching(ticket)
   claim if (old self).is_open(ticket) { @is_closed(ticket) }
   claim if result is not none { not (old self).is_closed(ticket) }
-  claim keeps_others_filled(old self, self, ticket) and keeps_other_watches(old self, self, ticket)
+  claim keeps_others_filled(old self, self, ticket)
+  claim keeps_watches(old @lookout, @lookout, ended: ticket)
   claim every other: Ticket {
     if other != ticket and (old self).is_open(other) { @is_open(other) }
   }
 
-  _ = @watchers.swap_remove(ticket)
+  @lookout.end_watch(ticket)
   bytes = @collect(ticket)
   if bytes is none { @withdraw(ticket) }
   bytes
@@ -354,10 +335,11 @@ fn Reserve.collect(edit self, ticket: Ticket) -> List<u8>? uses tasks {
 // nothing if it's closed.
 internal fn Reserve.withdraw(edit self, ticket: Ticket) uses tasks {
   claim if (old self).is_open(ticket) { @is_closed(ticket) }
-  claim keeps_others_filled(old self, self, ticket) and keeps_other_watches(old self, self, ticket)
+  claim keeps_others_filled(old self, self, ticket)
+  claim keeps_watches(old @lookout, @lookout, ended: ticket)
   claim @bytes.size == min(old @bytes.size, @shares.promised + @capacity)
 
-  _ = @watchers.swap_remove(ticket)
+  @lookout.end_watch(ticket)
   _ = @set_aside.swap_remove(ticket)
   spare = @available()
   @shares.close(ticket)
@@ -373,14 +355,7 @@ internal fn Reserve.is_low(self) -> Bool { @shares.has_waiting() or 2 * @availab
 
 internal fn Reserve.low_signal(self) -> Notify { @low }
 
-internal fn Reserve.is_watching(self, ticket: Ticket) -> Bool { @watchers.has(ticket) }
-
-// If there's an outage, ends every watch and wakes just those reads. It follows each change to the
-// sources that the status shows.
-fn Reserve.announce_any_outage(edit self) {
-  if @watchers.is_empty() or not @controls.is_in_outage() { return }
-  for ticket in replace(edit @watchers, Set()) { ticket.waiter.signal.wake_all() }
-}
+internal fn Reserve.is_watching(self, ticket: Ticket) -> Bool { @lookout.watchers.has(ticket) }
 
 fn Reserve.available(self) -> Size { @bytes.size - @shares.promised }
 
