@@ -12,6 +12,7 @@ import ./board { Board, power_bit }
 import ./controls { Controls }
 import ./driver { Driver, Health, Orders }
 import ./lookout { Lookout, keeps_watches }
+import ./seat { RunId, Seat }
 import ./shares { Shares, Ticket, Waiter }
 
 pub type NoSuchSource = driver.NoSuchSource

@@ -2,9 +2,6 @@
 
 part of noise
 
-// Nothing waits on it. It's just a key that no other run has.
-type RunId = Notify
-
 // All the bytes are in one list, which only `deposit` adds to, and a reader's are removed as it
 // gets them, or at a flush. They're taken from the end, since the order of random bytes doesn't
 // matter. The type is unique because a copy would give them out again.
@@ -15,8 +12,8 @@ pub unique port type Reserve {
   shares: Shares = Shares.new(),
   controls: Controls = Controls.new(),
   lookout: Lookout = Lookout.new(),
-  low: Notify,         // Wakes the driver.
-  run: RunId? = none,  // The run that drives the pool, if one does.
+  seat: Seat = Seat.new(),
+  low: Notify,  // Wakes the driver.
 
   // The requests that were filled before a flush, with bytes that no other may have.
   set_aside: Map<Ticket, List<u8>> = Map(),
@@ -61,7 +58,7 @@ pub unique port type Reserve {
   claim every method except [finish, collect, withdraw] { keeps_open(old self, self) }
 
   // A run has the pool until it ends.
-  claim every method except [begin_run, end_run] { @run == old @run }
+  claim every method except [begin_run, end_run] { @seat.holder == old @seat.holder }
 
   // Short of an outage, a watch lasts as long as its request.
   claim every method except [finish, withdraw] {
@@ -133,7 +130,7 @@ spec fn keeps_others_filled(before: Reserve, after: Reserve, ticket: Ticket) -> 
 // request may be larger than that.
 pub fn Reserve.new(capacity: Size) -> Reserve uses tasks {
   claim result.bytes.is_empty() and result.is_settled()
-  claim result.run is none
+  claim result.seat.holder is none
 
   Reserve { capacity, low: Notify.new() }
 }
@@ -197,12 +194,10 @@ internal fn Reserve.is_in_outage(self) -> Bool {
 // Returns false if the pool already has a driver. That's one call of the pool, or two cores could
 // both find that it has none.
 internal fn Reserve.begin_run(edit self, id: RunId) -> Bool {
-  claim result == (old @run is none)
-  claim if result { @run == id } else { identical(self, old self) }
+  claim result == (old @seat.holder is none)
+  claim if result { @seat.holder == id } else { identical(self, old self) }
 
-  if @run is not none { return false }
-  @run = id
-  true
+  @seat.occupy(id)
 }
 
 // Begins a round. The driver has to carry the orders out before it captures anything.
@@ -232,11 +227,9 @@ internal fn Reserve.deposit(edit self, bytes: [u8], take health: List<Health>) u
 
 // Does nothing for a run that was refused, or has already ended.
 internal fn Reserve.end_run(edit self, id: RunId) uses tasks {
-  claim if old @run == id { @run is none } else { identical(self, old self) }
+  claim if old @seat.holder == id { @seat.holder is none } else { identical(self, old self) }
 
-  if @run != id { return }
-  @run = none
-  @controls.end_run(edit @lookout)
+  if @seat.vacate(id) { @controls.end_run(edit @lookout) }
 }
 
 // Takes `count` bytes if that many are spare, unless that would pass the reader's own requests.
