@@ -13,7 +13,8 @@ import ./controls { Controls }
 import ./driver { Driver, Health, Orders }
 import ./lookout { Lookout, keeps_watches }
 import ./seat { RunId, Seat }
-import ./shares { Shares, Ticket, Waiter }
+import ./shares { Ticket, Waiter }
+import ./stock { Stock }
 
 pub type NoSuchSource = driver.NoSuchSource
 pub type Reader = shares.Reader

@@ -3,9 +3,9 @@
 with Pool = Reserve.new(256)
 
 // Only this module can see inside the pool.
-pub fn promised_bytes() -> Size { Pool.shares.promised }
-pub fn has_waiting() -> Bool { Pool.shares.has_waiting() }
-pub fn has_line(reader: Reader) -> Bool { Pool.shares.has_line(reader) }
+pub fn promised_bytes() -> Size { Pool.stock.shares.promised }
+pub fn has_waiting() -> Bool { Pool.stock.shares.has_waiting() }
+pub fn has_line(reader: Reader) -> Bool { Pool.stock.shares.has_line(reader) }
 pub fn watcher_count() -> Size { Pool.lookout.watchers.size }
 
 pub const sound: List<Health> = [Health { state: :healthy }]

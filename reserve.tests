@@ -2,6 +2,9 @@ import sim
 
 fn counting(from: Int, count: Size) -> List<u8> { List.filled_by(count, i => u8(from + i)) }
 
+// Unlike `finish`, this leaves a request waiting if it isn't filled.
+fn Reserve.collect(edit self, ticket: Ticket) -> List<u8>? { @stock.collect(ticket) }
+
 test "an empty reserve gives nothing but an empty read" {
   var reserve = Reserve.new(8)
   expect reserve.take_available(0, 1) is none
@@ -44,7 +47,7 @@ test "a request that gives up leaves its bytes to the others" {
 // A deposit only allocates the room that the list lacks. So this allows the list spare room for
 // four times the capacity.
 fn has_given_memory_back(edit reserve: Reserve) -> Bool {
-  bytes = List.filled(8 * reserve.capacity, u8(0))
+  bytes = List.filled(8 * reserve.stock.capacity, u8(0))
   sim.bytes_allocated(() => reserve.deposit(bytes, [])) >= bytes.size / 2
 }
 
@@ -83,7 +86,7 @@ test "each byte is given out at most once, and none is lost while there's room" 
     }
 
     // The spare bytes only grow once nobody waits.
-    expect not (reserve.shares.has_waiting() and reserve.status().available > spare)
+    expect not (reserve.stock.shares.has_waiting() and reserve.status().available > spare)
   }
 
   for ticket in tickets { reserve.withdraw(ticket) }
