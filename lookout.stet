@@ -41,6 +41,15 @@ internal fn Lookout.watch(edit self, ticket: Ticket) {
   if ticket.waiter.fail_in_outage and not @is_in_outage() { @watchers.add(ticket) }
 }
 
+internal fn Lookout.is_watching(self, ticket: Ticket) -> Bool { @watchers.has(ticket) }
+
+// Only an outage ends the watch of a request that's still open.
+internal fn Lookout.has_met_outage(self, ticket: Ticket) -> Bool {
+  claim if result { ticket.waiter.fail_in_outage }
+
+  ticket.waiter.fail_in_outage and not @is_watching(ticket)
+}
+
 internal fn Lookout.end_watch(edit self, ticket: Ticket) { _ = @watchers.swap_remove(ticket) }
 
 fn is_outage(sources: [Health]) -> Bool { not sources.any(health => health.state is :healthy) }

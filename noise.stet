@@ -38,10 +38,12 @@ ReadError is Shown {
 // If a read's task is stopped before it can finish, its share still goes back to the other readers.
 unique type Waiting { ticket: Ticket } cleanup Pool.withdraw(ticket)
 
-fn Waiting.finish(take self) -> List<u8>? {
-  bytes = Pool.finish(@ticket)
+// Waits until the pool has an answer or time runs out, and ends the request.
+fn Waiting.finish(take self, timeout: Duration) -> Answer {
+  _ = @ticket.waiter.signal.wait_until(timeout, () => Pool.has_answer(@ticket))
+  answer = Pool.finish(@ticket)
   @cancel_cleanup()
-  bytes
+  answer
 }
 
 // Returns exactly `count` random bytes, or fails and gives none. If the reserve doesn't have
@@ -62,10 +64,10 @@ pub fn read(
 ) -> List<u8> fails ReadError uses Pool, tasks {
   // The result is what the reserve handed out for a request of this size.
   claim if succeeds {
-    (last Pool.take_available(asker, asked) returned some(bytes)
+    (last Pool.take_available(asker, asked) returned :filled(bytes)
         and (asker, asked) == (reader, count)
         and result == bytes)
-      or (last Pool.finish(ticket) returned some(bytes)
+      or (last Pool.finish(ticket) returned :filled(bytes)
         and result == bytes
         and Pool.request(reader, count) returned ticket)
   }
@@ -73,7 +75,7 @@ pub fn read(
   // A read never puts bytes back, and one that fails has taken none.
   claim never uses Pool.deposit
   claim if fails {
-    not Pool.take_available returned some(_) and not Pool.finish returned some(_)
+    not Pool.take_available returned :filled(_) and not Pool.finish returned :filled(_)
   }
 
   // A request isn't left to the cleanup, since another core could fill it before that runs.
@@ -85,38 +87,37 @@ pub fn read(
   // One that can wait doesn't time out without making a request.
   claim if fails :timed_out and timeout > 0s { Pool.request called }
 
-  // Only a read that asked to fail in an outage takes any notice of one, and it only fails so if
-  // the pool has said that it met one.
-  claim if not fail_in_outage {
-    Pool.is_in_outage never called and Pool.is_watching never called
+  // The pool decides whether a read meets an outage, so it's told of the option.
+  claim Pool.take_available called
+  claim before Pool.take_available(_, _, option) { option == fail_in_outage }
+  claim before Pool.request(_, _, option) { option == fail_in_outage }
+  claim before Pool.finish(ticket) {
+    any Pool.request(_, _) returned made { made == ticket }
   }
 
-  claim if fails :no_healthy_source {
-    Pool.is_in_outage returned true or Pool.is_watching returned false
+  // Only meeting an outage fails a read for one. If that's at once, it makes no request.
+  claim if fails :no_healthy_source { has_met_outage() }
+  claim if has_met_outage() { never fails :timed_out }
+  claim if Pool.take_available returned :met_outage { Pool.request never called }
+
+  match Pool.take_available(reader, count, fail_in_outage) {
+    :filled(bytes) => return bytes
+    _ if tasks.is_canceled() => refuse(:canceled)
+    :met_outage => refuse(:no_healthy_source)
+    :unfilled => if timeout <= 0s { refuse(:timed_out) }
   }
-
-  // It makes no request if it's made in an outage, and otherwise has the pool watch for one.
-  claim if fail_in_outage { Pool.is_in_outage called }
-  claim if Pool.is_in_outage returned true { Pool.request never called and not fails :timed_out }
-  claim before Pool.request(_, _, watches) { watches == fail_in_outage }
-
-  // This is asked first, or the read could be refused though another core had just made its bytes
-  // spare, before the outage began.
-  gives_up = fail_in_outage and Pool.is_in_outage()
-  if Pool.take_available(reader, count) is some(bytes) { return bytes }
-  if tasks.is_canceled() { refuse(:canceled) }
-  if gives_up { refuse(:no_healthy_source) }
-  if timeout <= 0s { refuse(:timed_out) }
 
   waiting = Waiting { ticket: Pool.request(reader, count, fail_in_outage) }
-  _ = waiting.ticket.waiter.signal.wait_until(timeout, () => {
-    Pool.is_filled(waiting.ticket) or (fail_in_outage and not Pool.is_watching(waiting.ticket))
-  })
+  match waiting.finish(timeout) {
+    :filled(bytes) => bytes
+    _ if tasks.is_canceled() => fail :canceled
+    :met_outage => fail :no_healthy_source
+    :unfilled => fail :timed_out
+  }
+}
 
-  met_outage = fail_in_outage and not Pool.is_watching(waiting.ticket)
-  if waiting.finish() is some(bytes) { return bytes }
-  if tasks.is_canceled() { fail :canceled }
-  fail if met_outage { :no_healthy_source } else { :timed_out }
+spec fn has_met_outage() -> Bool {
+  Pool.take_available returned :met_outage or Pool.finish returned :met_outage
 }
 
 // Fails a read that hasn't waited. Tasks only switch at a wait, so without this one, a reader who

@@ -4,6 +4,7 @@ with Pool = Reserve.new(256)
 
 // Only this module can see inside the pool.
 pub fn promised_bytes() -> Size { Pool.stock.shares.promised }
+pub fn is_filled(ticket: Ticket) -> Bool { Pool.stock.is_filled(ticket) }
 pub fn has_waiting() -> Bool { Pool.stock.shares.has_waiting() }
 pub fn has_line(reader: Reader) -> Bool { Pool.stock.shares.has_line(reader) }
 pub fn watcher_count() -> Size { Pool.lookout.watchers.size }

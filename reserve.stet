@@ -35,6 +35,28 @@ pub unique port type Reserve {
 // - `retired`: the retired numbers in rising order, whether or not it's running.
 pub data Status { available: Size, sources: List<Health>, retired: List<Int> = [] }
 
+// What the pool has for a read. One that has `fail_in_outage` *meets* an outage if it's made during
+// one, or is waiting when one begins. No other read ever does.
+internal type Answer = filled(List<u8>) | met_outage | unfilled
+
+// A read gets its bytes even in an outage.
+fn Answer.of(take bytes: List<u8>?, met_outage: Bool) -> Answer {
+  match take bytes {
+    some(taken) => :filled(taken)
+    none => if met_outage { :met_outage } else { :unfilled }
+  }
+}
+
+spec fn Answer.bytes(self) -> List<u8>? {
+  if self is :filled(bytes) { bytes } else { none }
+}
+
+spec fn Reserve.is_in_outage(self) -> Bool {
+  claim result == every health in @status().sources { health.state is not :healthy }
+
+  @lookout.is_in_outage()
+}
+
 // Makes an empty reserve, which keeps up to `capacity` bytes that nobody has asked for yet. A
 // request may be larger than that.
 pub fn Reserve.new(capacity: Size) -> Reserve uses tasks {
@@ -78,12 +100,6 @@ pub fn Reserve.flush(edit self) -> Size uses tasks {
 
 internal fn Reserve.is_retired(self, number: Int) -> Bool { @controls.is_retired(number) }
 
-internal fn Reserve.is_in_outage(self) -> Bool {
-  claim result == every health in @status().sources { health.state is not :healthy }
-
-  @lookout.is_in_outage()
-}
-
 // Returns false if the pool already has a driver. That's one call of the pool, or two cores could
 // both find that it has none.
 internal fn Reserve.begin_run(edit self, id: RunId) -> Bool {
@@ -125,13 +141,22 @@ internal fn Reserve.is_low(self) -> Bool { @stock.is_low() }
 
 internal fn Reserve.low_signal(self) -> Notify { @stock.low }
 
-internal fn Reserve.take_available(edit self, reader: Reader, count: Size) -> List<u8>? uses tasks {
-  claim stock.has_taken(old @stock, @stock, reader, count, result)
+// Answers a read at once, from the spare bytes. That's one call of the pool, or the read could be
+// refused though another core had just made its bytes spare, before an outage began.
+internal fn Reserve.take_available(
+  edit self,
+  reader: Reader,
+  count: Size,
+  fail_in_outage: Bool,
+) -> Answer uses tasks {
+  claim stock.has_taken(old @stock, @stock, reader, count, result.bytes())
+  claim result is :filled(_) or (result is :met_outage) == (fail_in_outage and @is_in_outage())
+  claim if not fail_in_outage { Lookout.is_in_outage never called }
 
-  @stock.take_available(reader, count)
+  Answer.of(@stock.take_available(reader, count), fail_in_outage and @lookout.is_in_outage())
 }
 
-// The ticket's signal is woken when the request is filled, or meets an outage that it fails in.
+// The ticket's signal is woken when the request is filled, or meets an outage.
 internal fn Reserve.request(
   edit self,
   reader: Reader,
@@ -141,32 +166,39 @@ internal fn Reserve.request(
   claim result.reader == reader and result.count == count
   claim result.waiter.fail_in_outage == fail_in_outage
   claim stock.has_requested(old @stock, @stock, result)
-  claim if fail_in_outage { @is_watching(result) or @is_in_outage() }
+  claim @lookout.has_met_outage(result) == (fail_in_outage and @is_in_outage())
+  claim if not fail_in_outage { Lookout.is_in_outage never called }
 
   ticket = @stock.request(reader, count, Waiter { signal: Notify.new(), fail_in_outage })
   @lookout.watch(ticket)
   ticket
 }
 
-internal fn Reserve.is_filled(self, ticket: Ticket) -> Bool { @stock.is_filled(ticket) }
+// Whether the request's read can stop waiting.
+internal fn Reserve.has_answer(self, ticket: Ticket) -> Bool {
+  claim if not ticket.waiter.fail_in_outage { Lookout.is_watching never called }
 
-internal fn Reserve.is_watching(self, ticket: Ticket) -> Bool { @lookout.watchers.has(ticket) }
+  @stock.is_filled(ticket) or @lookout.has_met_outage(ticket)
+}
 
 // Collects a request if it has been filled, and otherwise withdraws it, so nothing of it is left
 // either way. That's one call of the pool, or another core could spend the spare bytes on a read
 // that's about to be refused.
-internal fn Reserve.finish(edit self, ticket: Ticket) -> List<u8>? uses tasks {
-  claim stock.has_finished(old @stock, @stock, ticket, result)
-  claim not @is_watching(ticket) and keeps_watches(old @lookout, @lookout, ended: ticket)
+internal fn Reserve.finish(edit self, ticket: Ticket) -> Answer uses tasks {
+  claim stock.has_finished(old @stock, @stock, ticket, result.bytes())
+  claim result is :filled(_) or (result is :met_outage) == (old @lookout).has_met_outage(ticket)
+  claim if not ticket.waiter.fail_in_outage { Lookout.is_watching never called }
+  claim not @lookout.is_watching(ticket) and keeps_watches(old @lookout, @lookout, ended: ticket)
 
+  met_outage = @lookout.has_met_outage(ticket)
   @lookout.end_watch(ticket)
-  @stock.finish(ticket)
+  Answer.of(@stock.finish(ticket), met_outage)
 }
 
 // Gives a request up, even if it has been filled. Does nothing if it has ended already.
 internal fn Reserve.withdraw(edit self, ticket: Ticket) uses tasks {
   claim stock.has_withdrawn(old @stock, @stock, ticket)
-  claim not @is_watching(ticket) and keeps_watches(old @lookout, @lookout, ended: ticket)
+  claim not @lookout.is_watching(ticket) and keeps_watches(old @lookout, @lookout, ended: ticket)
 
   @lookout.end_watch(ticket)
   @stock.withdraw(ticket)

@@ -2,23 +2,31 @@ import sim
 
 fn counting(from: Int, count: Size) -> List<u8> { List.filled_by(count, i => u8(from + i)) }
 
+fn bytes_of(answer: Answer) -> List<u8>? {
+  if answer is :filled(bytes) { bytes } else { none }
+}
+
+fn Reserve.take_now(edit self, reader: Reader, count: Size) -> List<u8>? {
+  bytes_of(@take_available(reader, count, fail_in_outage: false))
+}
+
 // Unlike `finish`, this leaves a request waiting if it isn't filled.
 fn Reserve.collect(edit self, ticket: Ticket) -> List<u8>? { @stock.collect(ticket) }
 
 test "an empty reserve gives nothing but an empty read" {
   var reserve = Reserve.new(8)
-  expect reserve.take_available(0, 1) is none
-  expect reserve.take_available(0, 0) == some([])
+  expect reserve.take_now(0, 1) is none
+  expect reserve.take_now(0, 0) == some([])
 }
 
 test "spare bytes are kept up to the capacity, and given whole or not at all" {
   var reserve = Reserve.new(8)
   reserve.deposit(counting(1, 20), [])
   expect reserve.is_full() and reserve.status().available == 8
-  expect reserve.take_available(0, 9) is none
-  expect reserve.take_available(0, 4) == counting(5, 4)
+  expect reserve.take_now(0, 9) is none
+  expect reserve.take_now(0, 4) == counting(5, 4)
   expect not reserve.is_full() and not reserve.is_low()
-  expect reserve.take_available(0, 1) == counting(4, 1)
+  expect reserve.take_now(0, 1) == counting(4, 1)
   expect reserve.is_low()
 }
 
@@ -27,7 +35,7 @@ test "a request may exceed the capacity, and nobody takes what was dealt to it" 
   ticket = reserve.request(1, 30)
   reserve.deposit(counting(0, 29), [])
   expect reserve.is_low() and not reserve.is_full()
-  expect reserve.take_available(0, 1) is none and reserve.collect(ticket) is none
+  expect reserve.take_now(0, 1) is none and reserve.collect(ticket) is none
   reserve.deposit([29], [])
   expect reserve.collect(ticket) == counting(0, 30)
   expect reserve.collect(ticket) is none
@@ -38,7 +46,7 @@ test "a request that gives up leaves its bytes to the others" {
   large = reserve.request(1, 50)
   reserve.deposit(counting(0, 10), [])
   small = reserve.request(2, 6)
-  expect not reserve.is_filled(small)
+  expect not reserve.stock.is_filled(small)
   reserve.withdraw(large)
   expect reserve.collect(small) == counting(4, 6)
   expect reserve.status().available == 4
@@ -75,7 +83,7 @@ test "each byte is given out at most once, and none is lost while there's room" 
         reserve.deposit(counting(deposited, count), [])
         deposited += count
       }
-      :take_now(count) => given.append(reserve.take_available(0, count) else [])
+      :take_now(count) => given.append(reserve.take_now(0, count) else [])
       :request(reader, count) => tickets.push(reserve.request(Int(reader), count))
       :collect(choice) => if not tickets.is_empty() {
         given.append(reserve.collect(tickets[Int(choice) % tickets.size]) else [])
@@ -90,7 +98,7 @@ test "each byte is given out at most once, and none is lost while there's room" 
   }
 
   for ticket in tickets { reserve.withdraw(ticket) }
-  given.append(reserve.take_available(0, deposited - given.size) else [])
+  given.append(reserve.take_now(0, deposited - given.size) else [])
   expect given.sorted() == counting(0, deposited)
 }
 
@@ -254,7 +262,7 @@ test "the pool agrees with a slow model about who gets the spare bytes and the n
       }
       :finish(choice) => if not tickets.is_empty() {
         at = Int(choice) % tickets.size
-        expect Pool.finish(tickets[at])?.size == model.finish(at)
+        expect bytes_of(Pool.finish(tickets[at]))?.size == model.finish(at)
       }
       :withdraw(choice) => if not tickets.is_empty() {
         at = Int(choice) % tickets.size
@@ -274,11 +282,14 @@ test "the pool agrees with a slow model about who gets the spare bytes and the n
     }
 
     expect Pool.status().available == model.spare
-    expect tickets.map(ticket => Pool.is_filled(ticket))
+    expect tickets.map(ticket => is_filled(ticket))
       == model.wishes.map(wish => wish.granted == wish.count)
     for at, wish in model.wishes {
       if wish.is_open {
-        expect Pool.is_watching(tickets[at]) == (wish.fail_in_outage and not wish.has_met_outage)
+        expect Pool.lookout.is_watching(tickets[at])
+          == (wish.fail_in_outage and not wish.has_met_outage)
+        expect Pool.has_answer(tickets[at])
+          == (wish.granted == wish.count or (wish.fail_in_outage and wish.has_met_outage))
       }
     }
   }
@@ -293,7 +304,7 @@ test "a crowd of 20,000 gives up one by one, and the spare bytes fill what each 
   for reader, ticket in large {
     expect reserve.status().available == max(15_000 - reader, 0)
     reserve.withdraw(ticket)
-    expect reserve.is_filled(small[reader]) == (reader < 15_000)
+    expect reserve.stock.is_filled(small[reader]) == (reader < 15_000)
   }
 }
 
@@ -306,14 +317,14 @@ test "a request that's filled before a flush keeps its bytes, and no other gets 
   _ = reserve.take_orders()
   reserve.deposit(counting(100, 9), [])
   if each(true, false) {
-    expect reserve.finish(filled) == counting(5, 4)
+    expect reserve.finish(filled) == :filled(counting(5, 4))
   } else {
     reserve.withdraw(filled)
   }
 
-  expect reserve.finish(filled) is none and not reserve.is_filled(waiting)
+  expect reserve.finish(filled) is :unfilled and not reserve.stock.is_filled(waiting)
   reserve.deposit([109], [])
-  expect reserve.finish(waiting) == counting(100, 10)
+  expect reserve.finish(waiting) == :filled(counting(100, 10))
   expect reserve.status().available == 0
 }
 
@@ -326,7 +337,7 @@ test "no read that wasn't filled before a flush gets a byte from before it" (ste
       none => {
         first_unflushed = deposited
         for at, ticket in tickets {
-          if not reserve.is_filled(ticket) { first_allowed[at] = deposited }
+          if not reserve.stock.is_filled(ticket) { first_allowed[at] = deposited }
         }
 
         _ = reserve.flush()
@@ -336,7 +347,7 @@ test "no read that wasn't filled before a flush gets a byte from before it" (ste
         reserve.deposit(counting(deposited, count), [])
         deposited += count
       }
-      some(:take_now(count)) => for byte in reserve.take_available(0, count) else [] {
+      some(:take_now(count)) => for byte in reserve.take_now(0, count) else [] {
         expect byte >= first_unflushed and given.add(byte)
       }
       some(:request(reader, count)) => {

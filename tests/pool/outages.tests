@@ -185,7 +185,7 @@ test "an outage doesn't wake the reads that wait it out" {
       _ = tasks.sleep(1s)
 
       // Each request was looked at as it started to wait, and only one again.
-      expect Pool.is_filled.calls.size == Pool.request.calls.size + 1
+      expect Pool.has_answer.calls.size == Pool.request.calls.size + 1
     },
     () => tasks.each_index(11, task => if task < 10 {
       expect read(1 + task, 32, forever) fails :canceled

@@ -4,7 +4,8 @@ import cores
 import sim
 import tasks
 import /noise {
-  Pool, Reserve, full_reserve, has_no_duplicates, has_waiting, promised_bytes, read, zeros,
+  Pool, Reserve, full_reserve, has_no_duplicates, has_waiting, is_filled, promised_bytes, read,
+  zeros,
 }
 import ../boards { board_of }
 import ./running { beside_driver, panic_of, planted_bug }
@@ -94,9 +95,9 @@ test "a reader that's stopped once it's filled gives up all its bytes, even the 
 
   expect Pool.status().available == 0
   Pool.deposit(zeros(85), [])
-  expect not Pool.is_filled(other)
+  expect not is_filled(other)
   Pool.deposit(zeros(1), [])
-  expect Pool.is_filled(other)
+  expect is_filled(other)
 }
 
 // Each reader has a small request behind a large one. The small ones are filled one at a time, by
@@ -121,7 +122,7 @@ test "a crowd isn't all woken for each request that's filled" {
     )
 
     // A request is looked at as it starts to wait, and as it ends.
-    expect Pool.is_filled.calls.size <= 2 * Pool.request.calls.size
+    expect Pool.has_answer.calls.size <= 2 * Pool.request.calls.size
     expect promised_bytes() == 0 and not has_waiting()
   }
 }

@@ -2,7 +2,7 @@
 
 import cores
 import tasks
-import /noise { Pool, Reserve, full_reserve, read, zeros }
+import /noise { Pool, Reserve, full_reserve, is_filled, read, zeros }
 import ../boards { failing_board }
 import ./running { beside_driver }
 
@@ -59,9 +59,9 @@ test "the spare bytes fill a request as soon as they cover what it lacks" {
     large = Pool.request(1, 5000, fail_in_outage: false)
     expect read(2, 96, 0s).size == 96
     Pool.deposit(zeros(999), [])
-    expect not Pool.is_filled(large) and Pool.status().available == 4000
+    expect not is_filled(large) and Pool.status().available == 4000
     Pool.deposit(zeros(1), [])
-    expect Pool.is_filled(large) and Pool.status().available == 0
+    expect is_filled(large) and Pool.status().available == 0
   }
 }
 
@@ -70,11 +70,11 @@ test "the spare bytes go to a later request if that's the only one they complete
     first = Pool.request(1, 5000, fail_in_outage: false)
     second = Pool.request(2, 4500, fail_in_outage: false)
     Pool.deposit(zeros(1000), [])
-    expect Pool.is_filled(second) and Pool.status().available == 96
+    expect is_filled(second) and Pool.status().available == 96
     Pool.deposit(zeros(4403), [])
-    expect not Pool.is_filled(first)
+    expect not is_filled(first)
     Pool.deposit(zeros(1), [])
-    expect Pool.is_filled(first) and Pool.status().available == 0
+    expect is_filled(first) and Pool.status().available == 0
   }
 }
 
@@ -84,7 +84,7 @@ test "the spare bytes go to the earlier request if they could complete either" {
     first = Pool.request(early, 5000, fail_in_outage: false)
     second = Pool.request(late, 4500, fail_in_outage: false)
     Pool.deposit(zeros(2000), [])
-    expect Pool.is_filled(first) and not Pool.is_filled(second)
+    expect is_filled(first) and not is_filled(second)
     expect Pool.status().available == 96
   }
 }
