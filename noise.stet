@@ -131,6 +131,14 @@ fn refuse(error: ReadError) -> never fails ReadError {
 // another run may start.
 unique type Run { id: RunId } cleanup Pool.end_run(id)
 
+// Takes the pool, for as long as the result lives.
+fn Run.begin() -> Run {
+  // This is made first, so that no stop can come between taking the pool and arranging to leave it.
+  this_run = Run { id: Notify.new() }
+  if not Pool.begin_run(this_run.id) { panic("this pool already has a driver") }
+  this_run
+}
+
 // The driver only hears of a retirement between rounds. This keeps the round that's under way from
 // ending that source's rest by switching it on.
 type Interlock {}
@@ -183,27 +191,38 @@ pub fn run(pause: Duration = 10ms) uses Pool, Board, tasks {
   claim Driver.stop called
   claim before Driver.poll(_) { Driver.stop never called }
 
-  // This is made first, so that no stop can come between taking the pool and arranging to leave it.
-  this_run = Run { id: Notify.new() }
-  if not Pool.begin_run(this_run.id) { panic("this pool already has a driver") }
-
+  _this_run = Run.begin()
   var running = Driver.new()
   while tasks.yield_now() {
-    orders = Pool.take_orders()
-    running.obey(orders)
-    bytes = with Board = Interlock {} { running.poll() }
-    Pool.deposit(bytes, running.health())
+    invariant Driver.obey.calls.size == Driver.poll.calls.size
+    invariant Pool.take_orders.calls.size == Driver.poll.calls.size
 
-    // The round after a flush gives nothing, though bytes are still coming.
-    is_refilling = orders.flush and running.health().any(health => health.state is :healthy)
-    if bytes.is_empty() and not is_refilling {
-      _ = tasks.sleep(pause)
-    } else if Pool.is_full() {
-      _ = Pool.low_signal().wait_until(pause, () => Pool.is_low())
-    }
+    are_bytes_coming = run_round(edit running)
+    pause_if_idle(are_bytes_coming, pause)
   }
 
   running.stop()
 }
 
 spec fn is_driving() -> Bool { Pool.begin_run returned true and Pool.end_run never called }
+
+// Returns whether bytes are coming.
+fn run_round(edit running: Driver) -> Bool {
+  orders = Pool.take_orders()
+  running.obey(orders)
+  bytes = with Board = Interlock {} { running.poll() }
+  Pool.deposit(bytes, running.health())
+
+  // The round after a flush gives nothing, though bytes are still coming.
+  is_refilling = orders.flush and running.health().any(health => health.state is :healthy)
+  is_refilling or not bytes.is_empty()
+}
+
+// A reader can cut the pause short, but only if another round would give it something.
+fn pause_if_idle(are_bytes_coming: Bool, pause: Duration) {
+  if not are_bytes_coming {
+    _ = tasks.sleep(pause)
+  } else if Pool.is_full() {
+    _ = Pool.low_signal().wait_until(pause, () => Pool.is_low())
+  }
+}
