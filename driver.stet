@@ -5,9 +5,10 @@ pub module
 
 import ./board { Board, power_bit, ready_bit }
 import ./extract { extract }
+import ./history { Reading }
 import ./screening { is_clean, screen }
-import ./source { OffHealth, Source, has_moved_on, has_right_landmark, is_flushed, is_reset }
-import ./window { Reading, Window, remember, window_words }
+import ./source { OffHealth, Source, has_moved_on, has_remembered, is_flushed, is_reset }
+import ./window { Window, window_words }
 
 pub type Fault = screening.Fault
 pub type Health = source.Health
@@ -43,13 +44,17 @@ pub fn Driver.new() -> Driver uses Board {
 // those that fail. Returns the bytes that left quarantine, which may be none.
 pub fn Driver.poll(edit self) -> List<u8> uses Board {
   claim last judge returned bytes and result == bytes
-  claim before judge(_, judged) { last read_round returned fresh and judged == fresh }
+  claim before judge(_, judged) { last readings_of returned fresh and judged == fresh }
   claim judge.calls.size == 1
 
   // The round is read and judged for the driver's own sources.
   claim read_round.calls.size == 1
   claim before read_round(given) { given == old @sources }
-  claim last read_round returned fresh
+  claim before readings_of(given, windows) {
+    given == old @sources and last read_round returned fresh and windows == fresh
+  }
+
+  claim last readings_of returned fresh
     and result == output_of(old @sources, fresh, @sources.size)
     and all_moved_on(old @sources, @sources, fresh)
 
@@ -70,7 +75,7 @@ pub fn Driver.poll(edit self) -> List<u8> uses Board {
     (old @sources).get(number) is some(source) and source.health.state is not :retired
   }
 
-  readings = read_round(@sources)
+  readings = readings_of(@sources, read_round(@sources))
   had_power = @sources.map(source => source.wants_power())
   bytes = judge(edit @sources, readings)
   for number, source in @sources {
@@ -186,7 +191,7 @@ spec fn switched_off(count: Int) -> Bool {
 }
 
 // Reads the sources in step, so that the same position in each window is the same moment.
-fn read_round(sources: [Source]) -> List<Reading> {
+fn read_round(sources: [Source]) -> List<Window?> {
   claim before Board.read_data(source) {
     last Board.read_status(asked) returned status and asked == source and (status & ready_bit) != 0
   }
@@ -205,58 +210,51 @@ fn read_round(sources: [Source]) -> List<Reading> {
 
   // A source has a window if and only if it's on and never missed a capture.
   claim result.size == sources.size
-  claim every number, reading in result {
-    (reading.window is not none) == (sources[number].wants_power() and was_always_ready(number))
+  claim every number, window in result {
+    (window is not none) == (sources[number].wants_power() and was_always_ready(number))
   }
 
   // A window is all that its source's data register gave, in order, and nothing else.
-  claim every number, reading in result {
-    if reading.window is some(window) { window[..] == words_from(number, Board.read_data.calls) }
+  claim every number, window in result {
+    if window is some(words) { words[..] == words_from(number, Board.read_data.calls) }
   }
 
-  claim every number, reading in result {
-    reading.recent == sources[number].recent and reading.landmark == sources[number].landmark
-  }
-
-  var windows = List.filled(sources.size, [u64(0); window_words])
-  var is_whole = sources.map(source => source.wants_power())
+  blank: Window? = [u64(0); window_words]
+  var windows = sources.map(source => if source.wants_power() { blank } else { none })
   for word in 0..window_words {
     invariant Board.read_status.calls.size == word * sources.size
-    invariant windows.size == sources.size and is_whole.size == sources.size
+    invariant windows.size == sources.size
     invariant every i in 0..sources.size {
-      is_whole[i] == (sources[i].wants_power() and was_always_ready(i))
+      (windows[i] is not none) == (sources[i].wants_power() and was_always_ready(i))
     }
 
     invariant every i in 0..sources.size {
-      if is_whole[i] { windows[i][..word] == words_from(i, Board.read_data.calls) }
+      if windows[i] is some(words) { words[..word] == words_from(i, Board.read_data.calls) }
     }
 
     Board.capture()
     for number in 0..sources.size {
       invariant Board.read_status.calls.size == word * sources.size + number
       invariant every i in 0..sources.size {
-        is_whole[i] == (sources[i].wants_power() and was_always_ready(i))
+        (windows[i] is not none) == (sources[i].wants_power() and was_always_ready(i))
       }
 
       invariant every i in 0..sources.size {
-        if is_whole[i] {
-          windows[i][..word + Int(i < number)] == words_from(i, Board.read_data.calls)
+        if windows[i] is some(words) {
+          words[..word + Int(i < number)] == words_from(i, Board.read_data.calls)
         }
       }
 
       if (Board.read_status(number) & ready_bit) != 0 {
-        windows[number][word] = Board.read_data(number)
+        samples = Board.read_data(number)
+        if edit windows[number] is some(words) { words[word] = samples }
       } else {
-        is_whole[number] = false
+        windows[number] = none
       }
     }
   }
 
-  List.filled_by(sources.size, number => Reading {
-    window: if is_whole[number] { windows[number] } else { none },
-    recent: sources[number].recent,
-    landmark: sources[number].landmark,
-  })
+  windows
 }
 
 spec fn was_always_ready(source: Int) -> Bool {
@@ -265,6 +263,21 @@ spec fn was_always_ready(source: Int) -> Bool {
 
 spec fn words_from(source: Int, reads: [CallOf<Board.read_data>]) -> [u64] {
   reads.filter(call => call.args.source == source).map(call => call.result else 0)
+}
+
+// Puts each source's history beside its new window.
+fn readings_of(sources: [Source], windows: [Window?]) -> List<Reading> {
+  require windows.size == sources.size
+
+  claim result.size == sources.size
+  claim every number, reading in result {
+    reading.window == windows[number] and reading.history == sources[number].history
+  }
+
+  List.filled_by(sources.size, number => Reading {
+    window: windows[number],
+    history: sources[number].history,
+  })
 }
 
 // Tests the round's readings, and moves each source on.
@@ -287,13 +300,12 @@ fn judge(edit sources: [Source], readings: [Reading]) -> List<u8> {
 }
 
 // Each source has been given its own verdict. Only a window that has just passed is in quarantine
-// now, so none is released twice. Every window is remembered, even if it failed.
+// now, so none is released twice.
 spec fn all_moved_on(before: [Source], after: [Source], readings: [Reading]) -> Bool {
   before.size == after.size and readings.size == after.size and every number, source in after {
     passed = is_clean(readings, number)
     has_moved_on(before[number], source, passed)
-      and source.recent == remember(before[number].recent, readings[number].window)
-      and has_right_landmark(before[number], source, readings[number].window)
+      and has_remembered(before[number], source, readings[number].window)
       and source.held
         == if passed and before[number].wants_power() { readings[number].window } else { none }
   }

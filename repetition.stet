@@ -1,7 +1,8 @@
 // The repetition tests, which look for one bit or a pattern that comes again.
 
+import ./history { History, Reading, history_windows }
 import ./seen { Seen, are_alike }
-import ./window { Reading, Window, recent_rounds, straddle, window_words }
+import ./window { Window, straddle, window_words }
 
 // SP 800-90B's cutoff, 1 + 40 / H, for a false alarm in 2^40 samples. H is 0.415 bits, for the
 // most biased source that the proportion test allows.
@@ -25,7 +26,7 @@ pub fn has_long_run(words: [u64]) -> Bool {
 }
 
 // Looks in each window for 64 samples in a row that are like a word which was read before them, in
-// this round, a recent one or a landmark. Returns the source of that word, which may be the
+// this round or any source's history. Returns the source of that word, which may be the
 // window's own.
 pub simd fn find_origins(readings: [Reading]) -> List<Size?> {
   claim result.size == readings.size
@@ -74,13 +75,14 @@ spec fn is_new(readings: [Reading], source: Int, at: Int) -> Bool {
 // `source` gave its word `at`.
 spec fn was_read_before(readings: [Reading], source: Int, at: Int, samples: u64) -> Bool {
   any other, reading in readings {
-    is_remembered(reading, samples) or is_among(reading.window, at + Int(other < source), samples)
+    is_remembered(reading.history, samples)
+      or is_among(reading.window, at + Int(other < source), samples)
   }
 }
 
-spec fn is_remembered(reading: Reading, samples: u64) -> Bool {
-  is_among(reading.landmark, window_words, samples)
-    or any window in reading.recent { is_among(window, window_words, samples) }
+spec fn is_remembered(history: History, samples: u64) -> Bool {
+  is_among(history.landmark, window_words, samples)
+    or any window in history.recent { is_among(window, window_words, samples) }
 }
 
 spec fn is_among(window: Window?, count: Int, samples: u64) -> Bool {
@@ -89,18 +91,19 @@ spec fn is_among(window: Window?, count: Int, samples: u64) -> Bool {
 
 inline fn remembered_words(readings: [Reading]) -> Seen {
   claim every samples: u64 {
-    result.has(samples) == any reading in readings { is_remembered(reading, samples) }
+    result.has(samples) == any reading in readings { is_remembered(reading.history, samples) }
   }
 
-  var seen = Seen.new(readings.size * (recent_rounds + 2) * window_words)
+  // The search goes on to add each source's new window, so there's room for that too.
+  var seen = Seen.new(readings.size * (history_windows + 1) * window_words)
   for source, reading in readings {
-    add_window(edit seen, reading.landmark, source)
+    add_window(edit seen, reading.history.landmark, source)
     spec others = seen
-    for round, window in reading.recent {
+    for round, window in reading.history.recent {
       invariant every samples: u64 {
         seen.has(samples)
           == (others.has(samples)
-            or any i in 0..round { is_among(reading.recent[i], window_words, samples) })
+            or any i in 0..round { is_among(reading.history.recent[i], window_words, samples) })
       }
 
       add_window(edit seen, window, source)

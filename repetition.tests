@@ -1,5 +1,5 @@
 import ./samples { bits_of, random_bits, random_window, window_of }
-import ./window { remember, window_bits }
+import ./window { window_bits }
 
 fn plain_longest_run(bits: [Bool]) -> Int {
   var longest = 0, run = 0
@@ -35,7 +35,7 @@ test "runs are found as they are a bit at a time" (lengths: List<u8>, first: Boo
 fn has_repeat(words: [u64]) -> Bool {
   var reading = Reading { window: none }
   for chunk in words.chunks(window_words) {
-    reading.recent = remember(reading.recent, reading.window)
+    reading.history.remember(reading.window)
     reading.window = window_of(bits_of(chunk))
   }
 
@@ -80,7 +80,7 @@ test "one stale word is found" (seed: Int, a: u8, b: u8) {
 fn reading_of(bits: [Bool]) -> Reading {
   windows: List<Window?> = bits.chunks(window_bits).map(chunk => some(window_of(chunk)))
   var reading = Reading { window: windows[4] }
-  reading.recent.copy_from(windows[..4])
+  reading.history.recent.copy_from(windows[..4])
   reading
 }
 

@@ -1,8 +1,9 @@
 // Runs every health test on the windows that the sources gave in one round.
 
 import ./correlation { are_correlated, is_alternating, is_self_correlated }
+import ./history { Reading }
 import ./repetition { find_origins, has_long_run }
-import ./window { Reading, Window, count_ones, window_bits, window_words }
+import ./window { Window, count_ones, window_bits, window_words }
 
 // Why a window failed. One that would fail several tests is given the first of these.
 //

@@ -1,4 +1,5 @@
 import random
+import ./history { History }
 import ./samples { interleave, random_bits, random_window, window_of }
 
 fn screen_windows(windows: [Window]) -> List<Fault?> {
@@ -6,7 +7,7 @@ fn screen_windows(windows: [Window]) -> List<Fault?> {
 }
 
 fn after(previous: Window, window: Window) -> Reading {
-  Reading { window, recent: [none, none, none, previous] }
+  Reading { window, history: History { recent: [none, none, none, previous] } }
 }
 
 test "independent sources pass, even if they're biased" (seed: i32) {
@@ -79,7 +80,7 @@ test "a window that shares bits with a failed one fails too" {
 test "a distant copy fails along with its original, and the source between them doesn't" {
   var readings = [1, 2, 3].map(seed => Reading { window: random_window(seed) })
   (leader, follower) = each((0, 2), (2, 0))
-  readings[leader].recent[each(0..4)] = readings[follower].window
+  readings[leader].history.recent[each(0..4)] = readings[follower].window
   expect screen(readings) == [some(:correlated(2)), none, some(:correlated(0))]
 }
 
@@ -88,7 +89,7 @@ test "a copy of the window that made a source healthy fails as a copy of a recen
   var landmark = random_window(4)
   landmark[each(0, 63)] = random_window(3)[5]
   original = each(0, 2)
-  readings[original].landmark = landmark
+  readings[original].history.landmark = landmark
   expected: List<Fault?> = if original == 2 {
     [none, none, some(:repeating)]
   } else {

@@ -1,4 +1,5 @@
-// The words that the board has given lately, kept so that new samples can be looked up among them.
+// The words of every source's history, and of this round so far, kept so that new samples can be
+// looked up among them.
 
 import cpu/simd
 import cpu/simd512

@@ -2,8 +2,9 @@
 //
 // Time is counted in rounds, each of which reads one window from every source.
 
+import ./history { History }
 import ./screening { Fault }
-import ./window { Recent, Window, recent_rounds, remember }
+import ./window { Window }
 
 // A source that has been powered on has this many rounds to give a whole window.
 const start_rounds = 16
@@ -37,11 +38,7 @@ pub type Source {
   pub readonly held: Window? = none,
 
   // This outlasts a failure, since another source may yet copy what this one gave.
-  pub readonly recent: Recent = [none; recent_rounds],
-
-  // The window that last made it healthy. A source that replays its samples after a restart comes
-  // to this one again before its probation is over.
-  pub readonly landmark: Window? = none,
+  pub readonly history: History = History {},
 
   rounds_in_state: Size = 0,
   rest: Rest = first_rest_rounds,
@@ -57,19 +54,18 @@ pub fn Source.new() -> Source {
 
 pub fn Source.wants_power(self) -> Bool { @health.state is not (:resting | :retired) }
 
-// Makes the source as a new one is, but for its health and the memory of what it gave.
+// Makes the source as a new one is, but for its health and its history.
 pub fn Source.reset(edit self, health: OffHealth) {
   claim is_reset(old self, self, health)
 
-  self = Source { health, recent: @recent, landmark: @landmark }
+  self = Source { health, history: @history }
 }
 
 // The quarantine is empty, and the rests begin again at one round.
 pub spec fn is_reset(before: Source, after: Source, health: Health) -> Bool {
   after.health == health
     and after.held is none
-    and after.recent == before.recent
-    and after.landmark == before.landmark
+    and after.history == before.history
     and (after.rounds_in_state, after.rest, after.next_rest) == (0, 1, 1)
 }
 
@@ -117,10 +113,12 @@ pub spec fn has_moved_on(before: Source, after: Source, passed: Bool) -> Bool {
     }
 }
 
-// The landmark only changes in the round that makes the source healthy, to that round's window.
-pub spec fn has_right_landmark(before: Source, after: Source, window: Window?) -> Bool {
+// Every window is remembered, even if it failed. The landmark only changes in the round that makes
+// the source healthy, to that round's window.
+pub spec fn has_remembered(before: Source, after: Source, window: Window?) -> Bool {
   is_newly_healthy = before.health.state is not :healthy and after.health.state is :healthy
-  after.landmark == if is_newly_healthy { window } else { before.landmark }
+  after.history.recent[..] == before.history.recent[1..] + [window]
+    and after.history.landmark == if is_newly_healthy { window } else { before.history.landmark }
 }
 
 // Ends a round in which the source gave `window`, and the tests found `fault`. Returns the window
@@ -130,8 +128,7 @@ pub fn Source.advance(edit self, window: Window?, fault: Fault?) -> Window? {
 
   claim result == if fault is none and was is :healthy { old @held } else { none }
   claim @held == if fault is none and was is not (:resting | :retired) { window } else { none }
-  claim @recent == remember(old @recent, window)
-  claim has_right_landmark(old self, self, window)
+  claim has_remembered(old self, self, window)
 
   // A failure turns the source off, and the only way back is through probation.
   claim if fault is not none { @health.state is :resting | :starting | :retired }
@@ -139,7 +136,7 @@ pub fn Source.advance(edit self, window: Window?, fault: Fault?) -> Window? {
   claim if @health.state is :healthy { was is :on_probation | :healthy }
   claim has_moved_on(old self, self, fault is none)
 
-  @recent = remember(@recent, window)
+  @history.remember(window)
 
   // The quarantine is emptied first, so that any way out but a pass discards what it had.
   previous = @held.take()
@@ -167,7 +164,7 @@ fn Source.count_pass(edit self) {
     :resting | :retired => {}
     :starting => @enter(:on_probation)  // That was the first window of its probation.
     :on_probation => if 1 + @rounds_in_state >= probation_windows {
-      @landmark = @held
+      @history.landmark = @held
       @enter(:healthy)
     }
     :healthy => if @rounds_in_state >= forgiveness_rounds { @next_rest = first_rest_rounds }
