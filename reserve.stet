@@ -36,16 +36,9 @@ pub unique port type Reserve {
 pub data Status { available: Size, sources: List<Health>, retired: List<Int> = [] }
 
 // What the pool has for a read. One that has `fail_in_outage` *meets* an outage if it's made during
-// one, or is waiting when one begins. No other read ever does.
+// one, or is waiting when one begins. No other read ever does, and one that's filled gets its bytes
+// anyway.
 internal type Answer = filled(List<u8>) | met_outage | unfilled
-
-// A read gets its bytes even in an outage.
-fn Answer.of(take bytes: List<u8>?, met_outage: Bool) -> Answer {
-  match take bytes {
-    some(taken) => :filled(taken)
-    none => if met_outage { :met_outage } else { :unfilled }
-  }
-}
 
 spec fn Answer.bytes(self) -> List<u8>? {
   if self is :filled(bytes) { bytes } else { none }
@@ -153,7 +146,8 @@ internal fn Reserve.take_available(
   claim result is :filled(_) or (result is :met_outage) == (fail_in_outage and @is_in_outage())
   claim if not fail_in_outage { Lookout.is_in_outage never called }
 
-  Answer.of(@stock.take_available(reader, count), fail_in_outage and @lookout.is_in_outage())
+  if @stock.take_available(reader, count) is some(bytes) { return :filled(bytes) }
+  if fail_in_outage and @lookout.is_in_outage() { :met_outage } else { :unfilled }
 }
 
 // The ticket's signal is woken when the request is filled, or meets an outage.
@@ -192,7 +186,8 @@ internal fn Reserve.finish(edit self, ticket: Ticket) -> Answer uses tasks {
 
   met_outage = @lookout.has_met_outage(ticket)
   @lookout.end_watch(ticket)
-  Answer.of(@stock.finish(ticket), met_outage)
+  if @stock.finish(ticket) is some(bytes) { return :filled(bytes) }
+  if met_outage { :met_outage } else { :unfilled }
 }
 
 // Gives a request up, even if it has been filled. Does nothing if it has ended already.
