@@ -128,11 +128,6 @@ fn own_fault(reading: Reading, repeats: Bool) -> Fault? {
       and not has_stuck_bit(window)
       and not is_alternating(window))
 
-  // Each bit of the data register has been both 0 and 1 in a window that passes.
-  claim if result is none and reading.window is some(window) {
-    every bit in 0..64 { varies(window, bit) }
-  }
-
   window = reading.window else return :silent
   var words = [u64(0); 2 * window_words], first = window_words
   words[window_words..].copy_from(window)

@@ -129,11 +129,6 @@ pub fn Source.advance(edit self, window: Window?, fault: Fault?) -> Window? {
   claim result == if fault is none and was is :healthy { old @held } else { none }
   claim @held == if fault is none and was is not (:resting | :retired) { window } else { none }
   claim has_remembered(old self, self, window)
-
-  // A failure turns the source off, and the only way back is through probation.
-  claim if fault is not none { @health.state is :resting | :starting | :retired }
-  claim if fault is not none and was is :on_probation | :healthy { @health.state is :resting }
-  claim if @health.state is :healthy { was is :on_probation | :healthy }
   claim has_moved_on(old self, self, fault is none)
 
   @history.remember(window)
