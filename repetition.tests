@@ -1,4 +1,4 @@
-import ./samples { bits_of, random_bits, random_window, window_of }
+import ./samples { bits_of, random_bits, random_window, window_of, words_of }
 import ./window { window_bits }
 
 fn plain_longest_run(bits: [Bool]) -> Int {
@@ -47,29 +47,6 @@ test "noise has no run or repeat" (seed: Int) {
   expect not has_long_run(window) and not has_repeat(window)
 }
 
-// Two windows of noise, in which the last `length` samples copy those a period before them.
-fn ending_in_repeat(seed: Int, period: Int, length: Int) -> List<u64> {
-  var bits = random_bits(seed, count: 2 * window_bits)
-  for i in bits.size - length..bits.size { bits[i] = bits[i - period] }
-  window_of(bits[..window_bits])[..] + window_of(bits[window_bits..])
-}
-
-test "a pattern is found by the time that 256 samples have repeated" (seed: Int, period: u16) {
-  expect has_repeat(ending_in_repeat(seed, period % 7936 + 1, 256))
-}
-
-test "the shortest and longest periods are found" {
-  period = each(1, 2, 3, 63, 64, 65, 127, 4095, 4096, 4097, 8063, 8064, 8065, 8127, 8128)
-  expect has_repeat(ending_in_repeat(1, period, min(256, 8192 - period)))
-}
-
-test "a pattern that lasts for 384 samples is found anywhere" (seed: Int, period: u16, at: u16) {
-  var bits = random_bits(seed, count: 2 * window_bits)
-  start = window_bits + Int(at) % (window_bits - 383)
-  for i in start..start + 384 { bits[i] = bits[i - (Int(period) % window_bits + 1)] }
-  expect has_repeat(window_of(bits[..window_bits])[..] + window_of(bits[window_bits..]))
-}
-
 test "one stale word is found" (seed: Int, a: u8, b: u8) {
   var window = random_window(seed)
   window[a % 64] = window[b % 64]
@@ -91,9 +68,10 @@ fn origins_of_copy(
   distance: Int,
   length: Int,
   last: Int,
-  is_inverted: Bool,
+  is_inverted: Bool = false,
+  seed: Int = 1,
 ) -> List<Size?> {
-  var sources = [1, 2].map(seed => random_bits(seed, count: 5 * window_bits))
+  var sources = [seed, ~seed].map(own_seed => random_bits(own_seed, count: 5 * window_bits))
   end = 4 * window_bits + last + 1
   for i in end - length..end { sources[to][i] = sources[from][i - distance] != is_inverted }
   find_origins(sources.map(bits => reading_of(bits)))
@@ -108,9 +86,10 @@ test "a copy of 128 samples is traced to its source, or of 192 if its period is 
   distance: Distance,
   last: Position,
   is_inverted: Bool,
+  seed: Int,
 ) {
   length = if from == to and distance < 64 { 192 } else { 128 }
-  origins = origins_of_copy(Int(from), Int(to), distance, length, last, is_inverted)
+  origins = origins_of_copy(Int(from), Int(to), distance, length, last, is_inverted, seed)
   expect origins[Int(to)] == Int(from)
 
   // Within one capture, the copy may be read first. Then each is traced to the other.
@@ -118,9 +97,22 @@ test "a copy of 128 samples is traced to its source, or of 192 if its period is 
   expect origins[Int(not to)] == if is_mutual { some(Int(to)) } else { none }
 }
 
+test "the shortest and longest periods are found" {
+  period = each(1, 2, 3, 63, 64, 65, 127, 4095, 4096, 4097, 8063, 8064, 8128, 16_319, 16_320)
+  length = if period < 64 { 192 } else { 128 }
+  expect origins_of_copy(0, 0, period, length, last: each(191, 4095)) == [some(0), none]
+}
+
+// The source has only given two windows, and the second ends as the first began.
+test "a copy of under 128 samples is found if it holds a whole word" {
+  var bits = random_bits(1, count: 2 * window_bits)
+  length = each(64, 65, 127)
+  for i in 0..length { bits[bits.size - length + i] = bits[i] }
+  expect has_repeat(words_of(bits))
+}
+
 test "a copy is found if it's split between two windows" {
-  expect origins_of_copy(0, 1, each(1, 63, 4100), 128, last: 63, is_inverted: false)
-    == [none, some(0)]
+  expect origins_of_copy(0, 1, each(1, 63, 4100), 128, last: 63) == [none, some(0)]
 }
 
 test "a run that's short of the cutoff isn't taken for a repeat" {
