@@ -4,12 +4,13 @@ part of shares
 
 type Request { ticket: Ticket, granted: Size = 0 }
 
-// The requests are oldest first.
-type Line { turn: Size, requests: Deque<Request> }
+// The requests are oldest first. They're boxed because one that gives up in the middle of a long
+// line moves all those on one side of it.
+type Line { turn: Size, requests: Deque<Box<Request>> }
   claim every request in @requests.items() { request.granted < request.ticket.count }
   claim is_oldest_first(@requests.items())
 
-spec fn is_oldest_first(requests: [Request]) -> Bool {
+spec fn is_oldest_first(requests: [Box<Request>]) -> Bool {
   every j in 0..requests.size {
     every i in 0..j { requests[i].ticket.number < requests[j].ticket.number }
   }
@@ -17,7 +18,7 @@ spec fn is_oldest_first(requests: [Request]) -> Bool {
 
 spec fn Line.has(self, ticket: Ticket) -> Bool { has_ticket(@requests.items(), ticket) }
 
-spec fn has_ticket(requests: [Request], ticket: Ticket) -> Bool {
+spec fn has_ticket(requests: [Box<Request>], ticket: Ticket) -> Bool {
   any request in requests { request.ticket == ticket }
 }
 

@@ -157,7 +157,7 @@ pub fn Shares.request(edit self, reader: Reader, count: Size, waiter: Waiter) ->
     @changed.push(reader)
   }
 
-  @lines[reader].requests.push_back(Request { ticket })
+  @lines[reader].requests.push_back(Box.of(Request { ticket }))
   ticket
 }
 
