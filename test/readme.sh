@@ -9,12 +9,16 @@ example() {
 
 # An example that's added, lost or renamed mustn't go untried.
 awk '/^```/ && ++fences % 2 { print $2 }' "$package/README.md" | sort > "$scratch/names"
-printf '%s\n' controls first-program outages | diff - "$scratch/names"
+printf '%s\n' controls first-output first-program outages setup | diff - "$scratch/names"
 
-new_project
+# Which bytes a read gets depends on when it's woken, so only their count is compared.
+mask_key() { sed -E 's/[0-9a-f]{32}$/KEY/'; }
+
+example setup | NOISE=$package sh -e > /dev/null
 example first-program > src/main.stet
-echo 'got 32 bytes' > "$scratch/shown"
-expect_output "$scratch/shown"
+timeout 120 stet run > "$scratch/printed"
+example first-output | mask_key > "$scratch/shown"
+mask_key < "$scratch/printed" | diff "$scratch/shown" -
 
 { cat "$importers/operator.stet"; example controls; example outages; } > src/main.stet
 expect_output "$importers/operator.out"
