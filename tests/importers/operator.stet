@@ -2,10 +2,10 @@
 // uses them before its only source is healthy, while it is, and as it's retired. They share a
 // program, since each build is slow. readme.sh adds those functions to the end of this file.
 
+import tasks
 import local/noise { Pool, Reserve }
 import local/noise/board { Board }
 import local/noise/simulated { Defect, SimulatedBoard }
-import tasks
 
 fn operate() {
   var counts = Map<Int, Size>()

@@ -1,9 +1,9 @@
 // Two readers in an outage.
 
+import tasks
 import local/noise { Pool, Reserve }
 import local/noise/board { Board }
 import local/noise/simulated { Defect, SimulatedBoard }
-import tasks
 
 fn draw(reader: noise.Reader, count: Size, timeout: Duration) {
   outcome = "{noise.read(reader, count, timeout).size} bytes" catch e { e.name }
@@ -26,7 +26,10 @@ fn read_in_outage() {
 
 fn main() {
   var hardware = SimulatedBoard.new([50, 60], seed: 3)
-  for source in 0..2 { hardware.add_defect(Defect { source, symptom: :stuck(false), start: 1280 }) }
+  for source in 0..2 {
+    hardware.add_defect(Defect { source, symptom: :stuck(false), start: 1280 })
+  }
+
   with Pool = Reserve.new(4096) {
     tasks.cancel_when(read_in_outage, () => with Board = copy hardware { noise.run() })
   }

@@ -1,10 +1,10 @@
 // A board of the program's own, and readers on other cores than the driver's.
 
 import cores
-import local/noise { Pool, Reserve }
-import local/noise/board { Board, ready_bit }
 import random
 import tasks
+import local/noise { Pool, Reserve }
+import local/noise/board { Board, ready_bit }
 
 // Source 1 gives only zeros.
 type OwnBoard { rng: random.Rng }
@@ -14,7 +14,9 @@ OwnBoard is Board {
   fn write_control(self, _source: Size, _value: u32) {}
   fn capture(self) {}
   fn read_status(self, _source: Size) -> u32 { ready_bit }
-  fn read_data(edit self, source: Size) -> u64 { if source == 0 { @rng.next() } else { 0 } }
+  fn read_data(edit self, source: Size) -> u64 {
+    if source == 0 { @rng.next() } else { 0 }
+  }
 }
 
 fn draw_on_cores() -> List<Int> {
